@@ -1,0 +1,18 @@
+const orders = VersionId { batch: "orders", number: 1 }
+
+expect parse("PARTITION orders 1 0 250") == :partition(orders, 0, 250)
+expect parse("  PARTITION  orders 1   0 250 ") == :partition(orders, 0, 250)
+
+expect parse("PARTITION orders 1 999999 9223372036854775807")
+  == :partition(orders, 999_999, Int.max_value())
+
+expect parse("") fails :missing(:command)
+expect parse("partition orders 1 0 250") fails :invalid(:command)
+expect parse("PARTITION") fails :missing(:batch)
+expect parse("PARTITION caf\u{e9} 1 0 250") fails :invalid(:batch)
+expect parse("PARTITION orders 0 0 250") fails :invalid(:version)
+expect parse("PARTITION orders 1 1000000 250") fails :invalid(:partition)
+expect parse("PARTITION orders 1 0") fails :missing(:rows)
+expect parse("PARTITION orders 1 0 -1") fails :invalid(:rows)
+expect parse("PARTITION orders 1 0 9223372036854775808") fails :invalid(:rows)
+expect parse("PARTITION orders 1 0 250 more") fails :invalid(:end)
