@@ -11,6 +11,7 @@ pub type Name = Text
 
 pub type VersionNumber = Int where 1 <= it <= max_version
 pub type Partition = Int where 0 <= it < max_partitions
+pub type PartitionCount = Int where 0 <= it <= max_partitions
 pub type Rows = Int where it >= 0
 
 // One version of one batch.

@@ -1,17 +1,50 @@
 // Every version of every batch. Nothing here waits or uses a port.
 must not panic
 
-import ./fields { Partition, Rows, VersionId }
-import ./version { Version }
+import ./fields { VersionId }
+import ./version { Declaration, Totals, Version }
 
 pub type Ledger { versions: Map<VersionId, Version> = Map() }
 
-pub type Refusal = unknown
+pub table Refusal | reason: Str {
+  unknown         | "there's no such version"
+  released        | "a released version can't change"
+}
+
+pub type Stage =
+  | open      // It hasn't been declared complete.
+  | waiting   // Fewer partitions have arrived than were declared.
+  | mismatch  // Enough have arrived, but not the right ones, or their rows don't add up.
+  | released
+
+pub data Status { stage: Stage, partitions: Size, rows: i128, declared: Totals? }
 
 pub fn Ledger.new() -> Ledger { Ledger {} }
 
 // A batch's first declaration creates its version 1.
-pub fn Ledger.put_partition(edit self, id: VersionId, partition: Partition, rows: Rows) {
+pub fn Ledger.declare(edit self, id: VersionId, declaration: Declaration) {
   if id.number > 1 and not @versions.has(id) { fail Refusal.unknown }
-  @versions.get_or_insert(id, Version()).put_partition(partition, rows)
+  edit version = @versions.get_or_insert(id, Version())
+  if version.is_released {
+    if version.agrees_with(declaration) { return }
+    fail Refusal.released
+  }
+
+  version.declare(declaration)
+}
+
+pub fn Ledger.status(self, id: VersionId) -> Status {
+  version = @versions.get(id) else fail Refusal.unknown
+  Status {
+    stage: stage_of(version),
+    partitions: version.partitions.size,
+    rows: version.arrived_rows,
+    declared: version.declared,
+  }
+}
+
+fn stage_of(version: Version) -> Stage {
+  if version.is_released { return :released }
+  totals = version.declared else return :open
+  if version.partitions.size < totals.partitions { :waiting } else { :mismatch }
 }

@@ -2,6 +2,7 @@
 import server/mailbox
 import ./ledger { Ledger }
 import ./protocol { Command }
+import ./replies
 
 // Each reply is the text to send to the client.
 pub shared port Requests = mailbox.Mailbox<Command, Text>
@@ -9,11 +10,15 @@ pub shared port Requests = mailbox.Mailbox<Command, Text>
 // Serves requests until it's canceled.
 pub fn run() {
   var ledger = Ledger()
-  mailbox.serve(Requests, command => apply(edit ledger, command))
+  mailbox.serve(Requests, command => apply(edit ledger, command) catch why { replies.refusal(why) })
 }
 
 fn apply(edit ledger: Ledger, command: Command) -> Text {
-  :partition(id, partition, rows) = command
-  ledger.put_partition(id, partition, rows) catch refusal { return "ERR {refusal.name}\n" }
-  "OK open\n"
+  match command {
+    :declare(id, declaration) => {
+      ledger.declare(id, declaration)
+      replies.status(ledger.status(id))
+    }
+    :status(id) => replies.status(ledger.status(id))
+  }
 }

@@ -2,15 +2,17 @@
 must not panic
 
 import ./fields { max_name_size, max_partitions, max_version }
-import ./fields { Name, Partition, Rows, VersionId, VersionNumber }
+import ./fields { Name, Partition, PartitionCount, Rows, VersionId, VersionNumber }
+import ./version { Declaration, Totals }
 
-pub type Command = partition(VersionId, Partition, Rows)
+pub type Command = declare(VersionId, Declaration) | status(VersionId)
 
 pub table Field | expected: Text {
-  command       | "PARTITION"
+  command       | "PARTITION, COMPLETE or STATUS"
   batch         | "1 to {max_name_size} printable ASCII characters"
   version       | "a number from 1 to {max_version}"
   partition     | "a number from 0 to {max_partitions - 1}"
+  partitions    | "a number from 0 to {max_partitions}"
   rows          | "a number from 0 to {Int.max_value()}"
   end           | "no more fields"
 }
@@ -21,7 +23,9 @@ pub fn parse(line: [u8]) -> Command fails ParseError {
   var words = Words { rest: line }
   verb = words.next(:command)
   command: Command = match verb {
-    "PARTITION" => :partition(words.version_id(), words.partition(), words.rows())
+    "PARTITION" => :declare(words.version_id(), :partition(words.partition(), words.rows()))
+    "COMPLETE" => :declare(words.version_id(), :complete(words.totals()))
+    "STATUS" => :status(words.version_id())
     else => fail ParseError.invalid(:command)
   }
 
@@ -60,3 +64,8 @@ fn Words.partition(edit self) -> Partition {
 }
 
 fn Words.rows(edit self) -> Rows { Rows.of(@number(:rows)) else fail ParseError.invalid(:rows) }
+
+fn Words.totals(edit self) -> Totals {
+  partitions = PartitionCount.of(@number(:partitions)) else fail ParseError.invalid(:partitions)
+  Totals { partitions, rows: @rows() }
+}

@@ -1,10 +1,15 @@
 const orders = VersionId { batch: "orders", number: 1 }
 
-expect parse("PARTITION orders 1 0 250") == :partition(orders, 0, 250)
-expect parse("  PARTITION  orders 1   0 250 ") == :partition(orders, 0, 250)
+expect parse("PARTITION orders 1 0 250") == :declare(orders, :partition(0, 250))
+expect parse("  PARTITION  orders 1   0 250 ") == :declare(orders, :partition(0, 250))
 
 expect parse("PARTITION orders 1 999999 9223372036854775807")
-  == :partition(orders, 999_999, Int.max_value())
+  == :declare(orders, :partition(999_999, Int.max_value()))
+
+expect parse("COMPLETE orders 1 1000000 600")
+  == :declare(orders, :complete(Totals { partitions: 1_000_000, rows: 600 }))
+
+expect parse("STATUS orders 1") == :status(orders)
 
 expect parse("") fails :missing(:command)
 expect parse("partition orders 1 0 250") fails :invalid(:command)
@@ -16,3 +21,4 @@ expect parse("PARTITION orders 1 0") fails :missing(:rows)
 expect parse("PARTITION orders 1 0 -1") fails :invalid(:rows)
 expect parse("PARTITION orders 1 0 9223372036854775808") fails :invalid(:rows)
 expect parse("PARTITION orders 1 0 250 more") fails :invalid(:end)
+expect parse("COMPLETE orders 1 1000001 600") fails :invalid(:partitions)

@@ -4,6 +4,7 @@ import server/listener { Connection, EndReason }
 import server/mailbox
 import ./owner { Requests }
 import ./protocol { Command, ParseError }
+import ./replies
 
 const max_line_size = 1024
 
@@ -13,7 +14,7 @@ pub fn handle_connection(edit connection: Connection) {
   loop {
     connection.mark_idle()  // A shutdown doesn't wait for a connection that is between requests.
     command = protocol.parse(connection.read_line(max_line_size)) catch ParseError(error) {
-      connection.send(describe(error))
+      connection.send(replies.parse_error(error))
 
       // The client may be speaking another protocol, so its later lines mustn't run as commands.
       if error is :missing(:command) | :invalid(:command) { return }
@@ -21,13 +22,6 @@ pub fn handle_connection(edit connection: Connection) {
     }
 
     connection.send(ask_owner(command))
-  }
-}
-
-fn describe(error: ParseError) -> Text {
-  match error {
-    :missing(field) => "ERR missing {field.name} (expected {field.expected})\n"
-    :invalid(field) => "ERR invalid {field.name} (expected {field.expected})\n"
   }
 }
 

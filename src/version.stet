@@ -1,13 +1,77 @@
-// One version of a batch: the partitions that have arrived.
+// One version of a batch: what producers have declared about it, and whether that releases it.
 must not panic
 
-import ./fields { Partition, Rows }
+import ./fields { Partition, PartitionCount, Rows }
 
-pub type Version { pub readonly rows: Map<Partition, Rows> = Map() }
+// What a producer says that the whole version holds. Its partitions are numbered from 0.
+pub data Totals { partitions: PartitionCount, rows: Rows }
+
+pub type Declaration = partition(Partition, Rows) | complete(Totals)
+
+pub type Version {
+  pub readonly partitions: Map<Partition, Rows> = Map(),
+  pub readonly arrived_rows: i128 = 0,
+  pub readonly declared: Totals? = none,
+  pub readonly is_released: Bool = false,
+}
+  claim @arrived_rows == @partitions.values().sum()
+
+  // A version is released exactly when its partitions are the declared ones, and their rows add up.
+  claim @is_released == (@declared is some(totals) and adds_up(@partitions, totals))
+
+spec fn adds_up(partitions: Map<Partition, Rows>, totals: Totals) -> Bool {
+  none_missing = every number in 0..totals.partitions { partitions.has(number) }
+  none_extra = every number, _ in partitions { number < totals.partitions }
+  none_missing and none_extra and partitions.values().sum() == totals.rows
+}
 
 pub fn Version.new() -> Version { Version {} }
 
-// A job that's run again declares its partition again, and the later count stands.
-pub fn Version.put_partition(edit self, partition: Partition, rows: Rows) {
-  @rows[partition] = rows
+// Returns whether the declaration says only what the version already does, as a retry would.
+pub fn Version.agrees_with(self, declaration: Declaration) -> Bool {
+  match declaration {
+    :partition(number, rows) => @partitions.get(number) == rows
+    :complete(totals) => @declared == totals
+  }
+}
+
+// A later declaration replaces an earlier one, so a job that got its count wrong can be run again.
+pub fn Version.declare(edit self, declaration: Declaration) {
+  proved require not @is_released
+
+  proof sum_bounds(@partitions.values(), rows => rows, 0, Int.max_value())
+
+  match declaration {
+    :partition(number, rows) => {
+      @arrived_rows += i128(rows) - (@partitions.get(number) else 0)
+      @partitions[number] = rows
+    }
+    :complete(totals) => @declared = totals
+  }
+
+  @is_released = @declared is some(totals) and matches(@partitions, @arrived_rows, totals)
+}
+
+fn matches(partitions: Map<Partition, Rows>, arrived_rows: i128, totals: Totals) -> Bool {
+  proved require arrived_rows == partitions.values().sum()
+  claim result == adds_up(partitions, totals)
+
+  // With none extra, there are as many as declared exactly when none is missing.
+  spec numbers = partitions.keys()
+  prove if (every number, _ in partitions { number < totals.partitions })
+      and partitions.size == totals.partitions {
+    every number in 0..totals.partitions { partitions.has(number) }
+  } by {
+    pigeonhole_in_range(numbers, number => number, 0, totals.partitions)
+  }
+
+  prove if adds_up(partitions, totals) { partitions.size == totals.partitions } by {
+    pigeonhole_in_range(numbers, number => number, 0, totals.partitions)
+    pigeonhole(range_list(0, totals.partitions), number => number, numbers)
+  }
+
+  // The two counts come first, so that the partitions are usually visited only once, at release.
+  partitions.size == totals.partitions
+    and arrived_rows == totals.rows
+    and partitions.all((number, _) => number < totals.partitions)
 }

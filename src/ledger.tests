@@ -1,0 +1,57 @@
+const orders = VersionId { batch: "orders", number: 1 }
+
+fn complete(partitions: Int, rows: Int) -> Declaration { :complete(Totals { partitions, rows }) }
+
+// Makes the declarations in a new ledger, and returns the stage after each.
+fn stages(declarations: [Declaration]) -> List<Stage> {
+  var ledger = Ledger(), seen = List<Stage>()
+  for declaration in declarations {
+    ledger.declare(orders, declaration)
+    seen.push(ledger.status(orders).stage)
+  }
+
+  seen
+}
+
+// COMPLETE may come first or last.
+expect stages([:partition(1, 4), :partition(0, 6), complete(2, 10)]) == [:open, :open, :released]
+
+expect stages([complete(2, 10), :partition(1, 4), :partition(0, 6)])
+  == [:waiting, :waiting, :released]
+
+expect stages([complete(0, 0)]) == [:released]
+expect stages([complete(0, 1)]) == [:mismatch]
+
+// The right total doesn't make up for a missing partition, even an empty one.
+expect stages([complete(2, 10), :partition(0, 10), :partition(1, 0)])
+  == [:waiting, :waiting, :released]
+
+// Neither a repeated partition nor one that's out of range stands in for a missing one.
+expect stages([complete(2, 10), :partition(0, 5), :partition(0, 5)]).last() == :waiting
+expect stages([complete(2, 10), :partition(0, 5), :partition(2, 5)]).last() == :mismatch
+expect stages([:partition(0, 10), :partition(1, 0), complete(1, 10)]).last() == :mismatch
+
+// Either side of a mismatch can be declared again.
+expect stages([:partition(0, 9), complete(1, 10), :partition(0, 10)])
+  == [:open, :mismatch, :released]
+
+expect stages([:partition(0, 9), complete(1, 10), complete(1, 9)]) == [:open, :mismatch, :released]
+
+test "rows that would wrap around to the total don't match it" {
+  most = Int.max_value()
+  expect stages([:partition(0, most), :partition(1, most), :partition(2, 3), complete(3, 1)]).last()
+    == :mismatch
+}
+
+test "a released version accepts a retry, and refuses a change" {
+  var ledger = Ledger()
+  for _ in 0..2 {
+    ledger.declare(orders, :partition(0, 10))
+    ledger.declare(orders, complete(1, 10))
+  }
+
+  before = copy ledger
+  change: Declaration = each(:partition(0, 11), :partition(1, 0), complete(2, 10), complete(1, 11))
+  expect ledger.declare(orders, change) fails :released
+  expect ledger == before
+}
