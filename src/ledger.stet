@@ -21,9 +21,10 @@ pub data Status { stage: Stage, partitions: Size, rows: i128, declared: Totals? 
 
 pub fn Ledger.new() -> Ledger { Ledger {} }
 
-// A batch's first declaration creates its version 1.
+// A batch's first PARTITION or COMPLETE creates its version 1.
 pub fn Ledger.declare(edit self, id: VersionId, declaration: Declaration) {
-  if id.number > 1 and not @versions.has(id) { fail Refusal.unknown }
+  may_create = id.number == 1 and declaration is not :retract(_)
+  if not @versions.has(id) and not may_create { fail Refusal.unknown }
   edit version = @versions.get_or_insert(id, Version())
   if version.is_released {
     if version.agrees_with(declaration) { return }

@@ -37,6 +37,12 @@ expect stages([:partition(0, 9), complete(1, 10), :partition(0, 10)])
 
 expect stages([:partition(0, 9), complete(1, 10), complete(1, 9)]) == [:open, :mismatch, :released]
 
+// A partition that was declared by mistake holds the version back until it's retracted.
+expect stages([:partition(7, 3), :partition(0, 10), complete(1, 10), :retract(6), :retract(7)])
+  == [:open, :open, :mismatch, :mismatch, :released]
+
+expect stages([:retract(0)]) fails :unknown
+
 test "rows that would wrap around to the total don't match it" {
   most = Int.max_value()
   expect stages([:partition(0, most), :partition(1, most), :partition(2, 3), complete(3, 1)]).last()
@@ -51,7 +57,8 @@ test "a released version accepts a retry, and refuses a change" {
   }
 
   before = copy ledger
-  change: Declaration = each(:partition(0, 11), :partition(1, 0), complete(2, 10), complete(1, 11))
+  change: Declaration =
+    each(:partition(0, 11), :partition(1, 0), complete(2, 10), complete(1, 11), :retract(0))
   expect ledger.declare(orders, change) fails :released
   expect ledger == before
 }

@@ -8,7 +8,7 @@ import ./version { Declaration, Totals }
 pub type Command = declare(VersionId, Declaration) | status(VersionId)
 
 pub table Field | expected: Text {
-  command       | "PARTITION, COMPLETE or STATUS"
+  command       | "PARTITION, COMPLETE, RETRACT or STATUS"
   batch         | "1 to {max_name_size} printable ASCII characters"
   version       | "a number from 1 to {max_version}"
   partition     | "a number from 0 to {max_partitions - 1}"
@@ -25,6 +25,7 @@ pub fn parse(line: [u8]) -> Command fails ParseError {
   command: Command = match verb {
     "PARTITION" => :declare(words.version_id(), :partition(words.partition(), words.rows()))
     "COMPLETE" => :declare(words.version_id(), :complete(words.totals()))
+    "RETRACT" => :declare(words.version_id(), :retract(words.partition()))
     "STATUS" => :status(words.version_id())
     else => fail ParseError.invalid(:command)
   }

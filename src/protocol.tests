@@ -9,6 +9,7 @@ expect parse("PARTITION orders 1 999999 9223372036854775807")
 expect parse("COMPLETE orders 1 1000000 600")
   == :declare(orders, :complete(Totals { partitions: 1_000_000, rows: 600 }))
 
+expect parse("RETRACT orders 1 7") == :declare(orders, :retract(7))
 expect parse("STATUS orders 1") == :status(orders)
 
 expect parse("") fails :missing(:command)

@@ -6,7 +6,7 @@ import ./fields { Partition, PartitionCount, Rows }
 // What a producer says that the whole version holds. Its partitions are numbered from 0.
 pub data Totals { partitions: PartitionCount, rows: Rows }
 
-pub type Declaration = partition(Partition, Rows) | complete(Totals)
+pub type Declaration = partition(Partition, Rows) | complete(Totals) | retract(Partition)
 
 pub type Version {
   pub readonly partitions: Map<Partition, Rows> = Map(),
@@ -32,6 +32,7 @@ pub fn Version.agrees_with(self, declaration: Declaration) -> Bool {
   match declaration {
     :partition(number, rows) => @partitions.get(number) == rows
     :complete(totals) => @declared == totals
+    :retract(number) => not @partitions.has(number)
   }
 }
 
@@ -47,6 +48,7 @@ pub fn Version.declare(edit self, declaration: Declaration) {
       @partitions[number] = rows
     }
     :complete(totals) => @declared = totals
+    :retract(number) => @arrived_rows -= (@partitions.swap_remove(number) else 0)
   }
 
   @is_released = @declared is some(totals) and matches(@partitions, @arrived_rows, totals)
