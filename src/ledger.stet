@@ -1,10 +1,51 @@
-// Every version of every batch. Nothing here waits or uses a port.
+// Every version of every batch, who claimed each, and what each consumer has been told. Nothing
+// here waits or uses a port.
 must not panic
 
-import ./fields { VersionId }
+import ./feeds { Feeds }
+import ./fields { Name, VersionId }
 import ./version { Declaration, Totals, Version }
 
-pub type Ledger { versions: Map<VersionId, Version> = Map() }
+pub type Ledger {
+  versions: Map<VersionId, Version> = Map(),
+  queue: Deque<VersionId> = Deque(),  // Versions to hand out, in the order of their release.
+  claimants: Map<VersionId, Name> = Map(),
+  pub readonly feeds: Feeds = Feeds(),
+}
+  // A version is handed to its one claimant, once, and to nobody else.
+  claim every consumer: Name, id: VersionId {
+    @feeds.times_told(consumer, :batch(id)) == if @claimants.get(id) == consumer { 1 } else { 0 }
+  }
+
+  // Nobody is handed a version that isn't released.
+  claim every id, _ in @claimants { is_released(@versions, id) }
+
+  // No version that's ready is lost.
+  claim every id: VersionId {
+    if is_ready(@versions, @claimants, id) { @queue.has(id) }
+  }
+
+  // A released version never changes, and a claim is never moved.
+  claim every method {
+    every id, version in old @versions {
+      if version.is_released { @versions.get(id) == version }
+    }
+  }
+  claim every method {
+    every id, consumer in old @claimants { @claimants.get(id) == consumer }
+  }
+
+spec fn is_released(versions: Map<VersionId, Version>, id: VersionId) -> Bool {
+  versions.get(id) is some(version) and version.is_released
+}
+
+spec fn is_ready(
+  versions: Map<VersionId, Version>,
+  claimants: Map<VersionId, Name>,
+  id: VersionId,
+) -> Bool {
+  is_released(versions, id) and not claimants.has(id)
+}
 
 pub table Refusal | reason: Str {
   unknown         | "there's no such version"
@@ -16,8 +57,9 @@ pub type Stage =
   | waiting   // Fewer partitions have arrived than were declared.
   | mismatch  // Enough have arrived, but not the right ones, or their rows don't add up.
   | released
+  | claimed
 
-pub data Status { stage: Stage, partitions: Size, rows: i128, declared: Totals? }
+pub data Status { stage: Stage, partitions: Size, rows: i128, declared: Totals?, claimant: Name? }
 
 pub fn Ledger.new() -> Ledger { Ledger {} }
 
@@ -32,19 +74,52 @@ pub fn Ledger.declare(edit self, id: VersionId, declaration: Declaration) {
   }
 
   version.declare(declaration)
+  if version.is_released { @queue.push_back(id) }
+}
+
+// Returns the version that the next claim will get, and drops any ahead of it that can't be
+// claimed.
+pub fn Ledger.next_ready(edit self) -> VersionId? {
+  claim match result {
+    some(id) => is_ready(@versions, @claimants, id)
+    none => every id: VersionId { not is_ready(@versions, @claimants, id) }
+  }
+
+  while @queue.first() is some(id) {
+    if @stage(id) is :released { return id }
+    _ = @queue.pop_front()
+  }
+
+  none
+}
+
+// Hands the consumer the oldest version that's ready, or returns none if there isn't one.
+pub fn Ledger.claim_next(edit self, consumer: Name) -> VersionId? {
+  claim match result {
+    some(id) => is_ready(old @versions, old @claimants, id) and @claimants.get(id) == consumer
+    none => every id: VersionId { not is_ready(old @versions, old @claimants, id) }
+  }
+
+  id = try @next_ready()
+  @claimants[id] = consumer
+  @feeds.post(consumer, :batch(id))
+  id
 }
 
 pub fn Ledger.status(self, id: VersionId) -> Status {
   version = @versions.get(id) else fail Refusal.unknown
   Status {
-    stage: stage_of(version),
+    stage: @stage(id),
     partitions: version.partitions.size,
     rows: version.arrived_rows,
     declared: version.declared,
+    claimant: @claimants.get(id),
   }
 }
 
-fn stage_of(version: Version) -> Stage {
+fn Ledger.stage(self, id: VersionId) -> Stage {
+  version = @versions.get(id) else return :open
+  if @claimants.has(id) { return :claimed }
   if version.is_released { return :released }
   totals = version.declared else return :open
   if version.partitions.size < totals.partitions { :waiting } else { :mismatch }

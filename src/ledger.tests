@@ -62,3 +62,25 @@ test "a released version accepts a retry, and refuses a change" {
   expect ledger.declare(orders, change) fails :released
   expect ledger == before
 }
+
+fn first(batch: Str) -> VersionId { VersionId { batch, number: 1 } }
+
+fn Ledger.release(edit self, id: VersionId) { @declare(id, complete(0, 0)) }
+
+test "versions are handed out once each, in the order of their release" {
+  var ledger = Ledger()
+  ledger.declare(first("slow"), complete(1, 5))
+  expect ledger.claim_next("ann") is none
+
+  ledger.release(first("quick"))
+  ledger.declare(first("slow"), :partition(0, 5))
+  expect ledger.claim_next("ann") == first("quick")
+
+  ledger.release(first("quick"))  // A retry doesn't put it back.
+  expect ledger.claim_next("bo") == first("slow")
+  expect ledger.claim_next("bo") is none
+
+  expect ledger.feeds.of("ann") == [:batch(first("quick"))]
+  expect ledger.feeds.of("bo") == [:batch(first("slow"))]
+  expect ledger.status(first("slow")) is Status { stage: :claimed, claimant: some("bo"), .. }
+}
