@@ -6,6 +6,7 @@ import net
 import tasks
 import server/listener
 import server/mailbox
+import ./board { Board }
 import ./owner { Requests }
 import ./talk
 
@@ -14,7 +15,7 @@ data Options is cli.Cli {
 }
 
 fn serve(address: net.Address) -> Bool {
-  with Requests = mailbox.new() {
+  with Requests = mailbox.new(), Board = board.new() {
     listener.serve(
       address.host,
       address.port,

@@ -1,5 +1,5 @@
 // These tests run the real main on a simulated network and clock.
-import server/scenarios { checkpoint, send_sigterm, wait, write_bytes }
+import server/scenarios { checkpoint, close, send_sigterm, wait, write_bytes }
 
 with scenarios
 
@@ -15,6 +15,18 @@ fn receive(connection: Str) -> List<Text> { exchange(connection, "") }
 fn exchange(connection: Str, text: Str) -> List<Text> {
   write_bytes(connection, text, 1s).bytes().utf8_lossy().lines().map(line => copy line)
 }
+
+fn join(consumer: Str) {
+  expect send(consumer, "CONSUMER {consumer} 0") == ["OK unseen=0"]
+}
+
+// Releases a version with one partition.
+fn release(batch: Str, version: Int = 1, rows: Int = 5) {
+  replies = send("job", "PARTITION {batch} {version} 0 {rows}\nCOMPLETE {batch} {version} 1 {rows}")
+  expect replies.last() == "OK released partitions=1/1 rows={rows}/{rows}"
+}
+
+// ## Producers
 
 test "a batch begins at version 1" {
   with_server(() => {
@@ -36,6 +48,59 @@ test "a batch is released once separate jobs' partitions add up" {
     expect send("lead", "STATUS users 1") == ["ERR unknown (there's no such version)"]
   })
 }
+
+// ## Consumers
+
+test "a released batch goes to one consumer" {
+  with_server(() => {
+    release("orders")
+    expect send("ann", "CLAIM") == ["ERR anonymous (send CONSUMER first)"]
+    join("ann")
+    join("bo")
+    expect send("ann", "CLAIM") == ["BATCH 1 orders 1 partitions=1 rows=5", "OK claimed"]
+    expect send("bo", "CLAIM") == ["OK none"]
+    expect send("bo", "STATUS orders 1") == ["OK claimed partitions=1/1 rows=5/5 claimant=ann"]
+    expect send("bo", "CONSUMER cy 0") == ["ERR joined (this connection already has a consumer)"]
+  })
+}
+
+test "a consumer that reconnects gets just the messages that it hasn't seen" {
+  with_server(() => {
+    release("orders")
+    release("users")
+    join("ann")
+    _ = send("ann", "CLAIM\nCLAIM")
+    close("ann")
+
+    expect send("ann", "CONSUMER ann 3")
+      == ["ERR ahead (that consumer hasn't had so many messages)"]
+    expect send("ann", "CONSUMER ann 1") == ["OK unseen=1", "BATCH 2 users 1 partitions=1 rows=5"]
+    close("ann")
+    expect send("ann", "CONSUMER ann 2") == ["OK unseen=0"]
+  })
+}
+
+test "a backlog of several pages arrives whole and in order" {
+  with_server(() => {
+    join("ann")
+    _ = send("ann", List.filled_by(200, i => "COMPLETE b{i} 1 0 0\nCLAIM").join("\n"))
+    close("ann")
+    backlog = List.filled_by(200, i => "BATCH {i + 1} b{i} 1 partitions=0 rows=0")
+    expect send("ann", "CONSUMER ann 0") == ["OK unseen=200"] + backlog
+  })
+}
+
+test "a consumer's new connection replaces its old one" {
+  with_server(() => {
+    join("ann")
+    expect send("new", "CONSUMER ann 0") == ["OK unseen=0"]
+    expect receive("ann") == ["BYE replaced"]
+    release("orders")
+    expect send("new", "CLAIM") == ["BATCH 1 orders 1 partitions=1 rows=5", "OK claimed"]
+  })
+}
+
+// ## Connections
 
 test "a bad field is named, and the connection carries on" {
   with_server(() => {
@@ -60,11 +125,13 @@ test "a line that isn't a command closes the connection" {
   })
 }
 
-test "a producer that's silent for a minute is disconnected" {
+test "a producer that's silent for a minute is disconnected, but a consumer isn't" {
   with_server(() => {
+    join("ann")
     expect send("job", "PARTITION orders 1 0 250") == ["OK open partitions=1/? rows=250/?"]
     wait(61s)
     expect receive("job") == ["BYE idle"]
+    expect receive("ann") == []
   })
 }
 

@@ -1,24 +1,80 @@
 // The one task that holds the ledger. It applies requests in the order that they arrive.
+import server/listener { EndReason }
 import server/mailbox
-import ./ledger { Ledger }
-import ./protocol { Command }
+import ./board { Board }
+import ./fields { Name, VersionId }
+import ./ledger { Ledger, Refusal }
+import ./protocol { Action }
 import ./replies
 
-// Each reply is the text to send to the client.
-pub shared port Requests = mailbox.Mailbox<Command, Text>
+pub type Request =
+  | act(VersionId, Action)
+  | claim_next(Name)
+  | read_feed(consumer: Name, from: Int, to: Int)
+
+pub type Reply = lines(Text) | claimed(Bool)
+
+pub shared port Requests = mailbox.Mailbox<Request, Reply>
+
+// ## Calls from connections
+
+// Returns the reply to send.
+pub fn act(id: VersionId, action: Action) -> Text {
+  :lines(text) = call(:act(id, action)) else panic("an action is answered with a line")
+  text
+}
+
+// Returns whether a version was ready. If so, it's now in the consumer's feed.
+pub fn claim_next(consumer: Name) -> Bool { call(:claim_next(consumer)) is :claimed(true) }
+
+// Returns the lines for the positions `from..to` of the consumer's feed.
+pub fn read_feed(consumer: Name, from: Int, to: Int) -> Text {
+  :lines(text) = call(:read_feed(consumer, from, to)) else panic("a read is answered with lines")
+  text
+}
+
+// A call fails only if this connection is being stopped. The owner may still apply the request, so
+// there's no true reply to give.
+fn call(take request: Request) -> Reply {
+  mailbox.call(Requests, request) catch _ { fail EndReason.aborted }
+}
+
+// ## The owner
 
 // Serves requests until it's canceled.
 pub fn run() {
   var ledger = Ledger()
-  mailbox.serve(Requests, command => apply(edit ledger, command) catch why { replies.refusal(why) })
+  mailbox.serve(Requests, request => answer(edit ledger, request))
 }
 
-fn apply(edit ledger: Ledger, command: Command) -> Text {
-  match command {
-    :declare(id, declaration) => {
-      ledger.declare(id, declaration)
-      replies.status(ledger.status(id))
+fn answer(edit ledger: Ledger, request: Request) -> Reply {
+  match request {
+    :act(id, action) => :lines(apply(edit ledger, id, action) catch why { replies.refusal(why) })
+    :claim_next(consumer) => {
+      has_claimed = ledger.claim_next(consumer) is not none
+      if has_claimed { announce_feed(ledger, consumer) }
+      :claimed(has_claimed)
     }
-    :status(id) => replies.status(ledger.status(id))
+    :read_feed(consumer, from, to) => {
+      var text = ""
+      for at in from..to {
+        text.add(replies.message(ledger, at + 1, ledger.feeds.of(consumer)[at]))
+      }
+
+      :lines(text)
+    }
   }
+}
+
+fn apply(edit ledger: Ledger, id: VersionId, action: Action) -> Text fails Refusal {
+  match action {
+    :declare(declaration) => ledger.declare(id, declaration)
+    :status => {}
+  }
+
+  replies.status(ledger.status(id))
+}
+
+fn announce_feed(ledger: Ledger, consumer: Name) {
+  Board.set_feed_size(consumer, ledger.feeds.of(consumer).size)
 }

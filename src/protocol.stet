@@ -5,15 +5,18 @@ import ./fields { max_name_size, max_partitions, max_version }
 import ./fields { Name, Partition, PartitionCount, Rows, VersionId, VersionNumber }
 import ./version { Declaration, Totals }
 
-pub type Command = declare(VersionId, Declaration) | status(VersionId)
+pub type Command = act(VersionId, Action) | join(consumer: Name, seen: Int) | claim_next
+pub type Action = declare(Declaration) | status
 
 pub table Field | expected: Text {
-  command       | "PARTITION, COMPLETE, RETRACT or STATUS"
+  command       | "PARTITION, COMPLETE, RETRACT, STATUS, CONSUMER or CLAIM"
   batch         | "1 to {max_name_size} printable ASCII characters"
   version       | "a number from 1 to {max_version}"
   partition     | "a number from 0 to {max_partitions - 1}"
   partitions    | "a number from 0 to {max_partitions}"
   rows          | "a number from 0 to {Int.max_value()}"
+  consumer      | "1 to {max_name_size} printable ASCII characters"
+  seen          | "the number of the last message that arrived, or 0"
   end           | "no more fields"
 }
 
@@ -23,10 +26,12 @@ pub fn parse(line: [u8]) -> Command fails ParseError {
   var words = Words { rest: line }
   verb = words.next(:command)
   command: Command = match verb {
-    "PARTITION" => :declare(words.version_id(), :partition(words.partition(), words.rows()))
-    "COMPLETE" => :declare(words.version_id(), :complete(words.totals()))
-    "RETRACT" => :declare(words.version_id(), :retract(words.partition()))
-    "STATUS" => :status(words.version_id())
+    "PARTITION" => :act(words.version_id(), :declare(:partition(words.partition(), words.rows())))
+    "COMPLETE" => :act(words.version_id(), :declare(:complete(words.totals())))
+    "RETRACT" => :act(words.version_id(), :declare(:retract(words.partition())))
+    "STATUS" => :act(words.version_id(), :status)
+    "CONSUMER" => :join(words.name(:consumer), words.number(:seen))
+    "CLAIM" => :claim_next
     else => fail ParseError.invalid(:command)
   }
 

@@ -1,16 +1,20 @@
 const orders = VersionId { batch: "orders", number: 1 }
 
-expect parse("PARTITION orders 1 0 250") == :declare(orders, :partition(0, 250))
-expect parse("  PARTITION  orders 1   0 250 ") == :declare(orders, :partition(0, 250))
+fn declare(declaration: Declaration) -> Command { :act(orders, :declare(declaration)) }
+
+expect parse("PARTITION orders 1 0 250") == declare(:partition(0, 250))
+expect parse("  PARTITION  orders 1   0 250 ") == declare(:partition(0, 250))
 
 expect parse("PARTITION orders 1 999999 9223372036854775807")
-  == :declare(orders, :partition(999_999, Int.max_value()))
+  == declare(:partition(999_999, Int.max_value()))
 
 expect parse("COMPLETE orders 1 1000000 600")
-  == :declare(orders, :complete(Totals { partitions: 1_000_000, rows: 600 }))
+  == declare(:complete(Totals { partitions: 1_000_000, rows: 600 }))
 
-expect parse("RETRACT orders 1 7") == :declare(orders, :retract(7))
-expect parse("STATUS orders 1") == :status(orders)
+expect parse("RETRACT orders 1 7") == declare(:retract(7))
+expect parse("STATUS orders 1") == :act(orders, :status)
+expect parse("CONSUMER ann 3") == :join("ann", 3)
+expect parse("CLAIM") == :claim_next
 
 expect parse("") fails :missing(:command)
 expect parse("partition orders 1 0 250") fails :invalid(:command)
@@ -23,3 +27,4 @@ expect parse("PARTITION orders 1 0 -1") fails :invalid(:rows)
 expect parse("PARTITION orders 1 0 9223372036854775808") fails :invalid(:rows)
 expect parse("PARTITION orders 1 0 250 more") fails :invalid(:end)
 expect parse("COMPLETE orders 1 1000001 600") fails :invalid(:partitions)
+expect parse("CONSUMER ann") fails :missing(:seen)

@@ -1,5 +1,6 @@
 // The lines that the server sends.
-import ./ledger { Refusal, Status }
+import ./feeds { Message }
+import ./ledger { Ledger, Refusal, Status }
 import ./protocol { ParseError }
 
 pub fn status(of: Status) -> Text {
@@ -8,8 +9,19 @@ pub fn status(of: Status) -> Text {
     none => ("{of.partitions}/?", "{of.rows}/?")
   }
 
-  "OK {of.stage.name} partitions={partitions} rows={rows}\n"
+  claimant = of.claimant.map(name => " claimant={name}") else ""
+  "OK {of.stage.name} partitions={partitions} rows={rows}{claimant}\n"
 }
+
+pub fn message(ledger: Ledger, number: Int, told: Message) -> Text {
+  :batch(id) = told
+  size = ledger.status(id) catch _ { panic("a feed names only versions that exist") }
+  "BATCH {number} {id.batch} {id.number} partitions={size.partitions} rows={size.rows}\n"
+}
+
+pub const anonymous = "ERR anonymous (send CONSUMER first)\n"
+pub const joined = "ERR joined (this connection already has a consumer)\n"
+pub const ahead = "ERR ahead (that consumer hasn't had so many messages)\n"
 
 pub fn refusal(why: Refusal) -> Text { "ERR {why.name} ({why.reason})\n" }
 

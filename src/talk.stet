@@ -1,19 +1,25 @@
 // Handles one connection: it reads each line, parses it, and sends the reply.
 import net
 import server/listener { Connection, EndReason }
-import server/mailbox
-import ./owner { Requests }
+import ./owner
 import ./protocol { Command, ParseError }
 import ./replies
+import ./session { Replaced, Session }
 
 const max_line_size = 1024
 
-pub const options: listener.Options = listener.Options { shutdown_timeout: 4s }
+// A consumer has no idle timeout, so half a line needs a limit of its own.
+pub const options: listener.Options = listener.Options { read_timeout: 60s, shutdown_timeout: 4s }
 
 pub fn handle_connection(edit connection: Connection) {
+  serve_commands(edit connection) catch Replaced(_) { connection.send("BYE replaced\n") }
+}
+
+fn serve_commands(edit connection: Connection) {
+  var joined: Session? = none
   loop {
-    connection.mark_idle()  // A shutdown doesn't wait for a connection that is between requests.
-    command = protocol.parse(connection.read_line(max_line_size)) catch ParseError(error) {
+    line = read_line(edit connection, edit joined)
+    command = protocol.parse(line) catch error {
       connection.send(replies.parse_error(error))
 
       // The client may be speaking another protocol, so its later lines mustn't run as commands.
@@ -21,14 +27,35 @@ pub fn handle_connection(edit connection: Connection) {
       continue
     }
 
-    connection.send(ask_owner(command))
+    reply = run_command(edit connection, edit joined, command)
+    connection.send(reply)
   }
 }
 
-// A call fails only if this connection is being stopped. The owner may still apply the request, so
-// there's no true reply to give.
-fn ask_owner(command: Command) -> Text {
-  mailbox.call(Requests, command) catch _ { fail EndReason.aborted }
+fn read_line(edit connection: Connection, edit joined: Session?) -> List<u8> {
+  if edit joined is some(current) { return current.read_line(edit connection, max_line_size) }
+  connection.mark_idle()  // A shutdown doesn't wait for a connection that is between requests.
+  connection.read_line(max_line_size)
+}
+
+fn run_command(edit connection: Connection, edit joined: Session?, command: Command) -> Text {
+  match command {
+    :act(id, action) => owner.act(id, action)
+    :join(consumer, seen) => {
+      if joined is not none { return replies.joined }
+      current = session.join(consumer, seen) else return replies.ahead
+      connection.idle_timeout = forever  // It may only listen. TCP keepalive drops a dead one.
+      reply = "OK unseen={current.unsent()}\n"
+      joined = current
+      reply
+    }
+    :claim_next => {
+      edit current = joined else return replies.anonymous
+      has_claimed = owner.claim_next(current.consumer)
+      current.catch_up(edit connection)
+      if has_claimed { "OK claimed\n" } else { "OK none\n" }
+    }
+  }
 }
 
 pub fn send_goodbye(socket: net.Conn, reason: EndReason) {
