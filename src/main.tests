@@ -58,9 +58,42 @@ test "a released batch goes to one consumer" {
     join("ann")
     join("bo")
     expect send("ann", "CLAIM") == ["BATCH 1 orders 1 partitions=1 rows=5", "OK claimed"]
-    expect send("bo", "CLAIM") == ["OK none"]
+    expect send("bo", "CLAIM 0") == ["OK none"]
     expect send("bo", "STATUS orders 1") == ["OK claimed partitions=1/1 rows=5/5 claimant=ann"]
     expect send("bo", "CONSUMER cy 0") == ["ERR joined (this connection already has a consumer)"]
+  })
+}
+
+test "consumers wait for a release, and the first to ask is served first" {
+  with_server(() => {
+    for consumer in ["cy", "ann", "bo"] { join(consumer) }
+    for consumer in ["ann", "bo", "cy"] { expect send(consumer, "CLAIM") == [] }
+    wait(5m)
+
+    // Someone who asks just after the releases doesn't get ahead.
+    replies = send("late", "CONSUMER late 0\nCOMPLETE a 1 0 0\nCOMPLETE b 1 0 0\nCLAIM 0")
+    expect replies.last() == "OK none"
+    expect receive("ann") == ["BATCH 1 a 1 partitions=0 rows=0", "OK claimed"]
+    expect receive("bo") == ["BATCH 1 b 1 partitions=0 rows=0", "OK claimed"]
+    expect receive("cy") == []
+  })
+}
+
+test "a consumer that stops waiting leaves the batch for the next" {
+  with_server(() => {
+    for consumer in ["gone", "hasty", "moved", "patient"] {
+      join(consumer)
+      expect send(consumer, if consumer == "hasty" { "CLAIM 10" } else { "CLAIM" }) == []
+    }
+
+    close("gone")
+    wait(10s)
+    expect receive("hasty") == ["OK none"]
+    expect send("new", "CONSUMER moved 0") == ["OK unseen=0"]
+    expect receive("moved") == ["BYE replaced"]
+
+    release("orders")
+    expect receive("patient") == ["BATCH 1 orders 1 partitions=1 rows=5", "OK claimed"]
   })
 }
 
@@ -135,12 +168,14 @@ test "a producer that's silent for a minute is disconnected, but a consumer isn'
   })
 }
 
-test "a shutdown doesn't wait for an idle client" {
+test "a shutdown doesn't wait for an idle client or a waiting consumer" {
   with_server(() => {
+    expect send("ann", "CONSUMER ann 0\nCLAIM") == ["OK unseen=0"]
     expect send("job", "PARTITION orders 1 0 250") == ["OK open partitions=1/? rows=250/?"]
     since = checkpoint()
     send_sigterm()
-    expect since.exit_codes() == [0]
+    expect since.exit_codes() == [0] and checkpoint().at - since.at < 1000
     expect receive("job") == ["BYE stopping"]
+    expect receive("ann") == ["OK none", "BYE stopping"]
   })
 }

@@ -44,7 +44,11 @@ fn call(take request: Request) -> Reply {
 // Serves requests until it's canceled.
 pub fn run() {
   var ledger = Ledger()
-  mailbox.serve(Requests, request => answer(edit ledger, request))
+  mailbox.serve(Requests, request => {
+    reply = answer(edit ledger, request)
+    Board.set_has_ready(ledger.next_ready() is not none)
+    reply
+  })
 }
 
 fn answer(edit ledger: Ledger, request: Request) -> Reply {

@@ -5,7 +5,11 @@ import ./fields { max_name_size, max_partitions, max_version }
 import ./fields { Name, Partition, PartitionCount, Rows, VersionId, VersionNumber }
 import ./version { Declaration, Totals }
 
-pub type Command = act(VersionId, Action) | join(consumer: Name, seen: Int) | claim_next
+pub type Command =
+  | act(VersionId, Action)
+  | join(consumer: Name, seen: Int)
+  | claim_next(timeout: Duration)
+
 pub type Action = declare(Declaration) | status
 
 pub table Field | expected: Text {
@@ -17,6 +21,7 @@ pub table Field | expected: Text {
   rows          | "a number from 0 to {Int.max_value()}"
   consumer      | "1 to {max_name_size} printable ASCII characters"
   seen          | "the number of the last message that arrived, or 0"
+  seconds       | "a whole number, or nothing to wait without limit"
   end           | "no more fields"
 }
 
@@ -31,16 +36,18 @@ pub fn parse(line: [u8]) -> Command fails ParseError {
     "RETRACT" => :act(words.version_id(), :declare(:retract(words.partition())))
     "STATUS" => :act(words.version_id(), :status)
     "CONSUMER" => :join(words.name(:consumer), words.number(:seen))
-    "CLAIM" => :claim_next
+    "CLAIM" => :claim_next(words.timeout())
     else => fail ParseError.invalid(:command)
   }
 
-  if not words.rest.trim().is_empty() { fail ParseError.invalid(:end) }
+  if not words.is_empty() { fail ParseError.invalid(:end) }
   command
 }
 
 // The part of a line that hasn't been parsed yet.
 type Words { rest: [u8] }
+
+fn Words.is_empty(self) -> Bool { @rest.trim().is_empty() }
 
 fn Words.next(edit self, field: Field) -> [u8] {
   (word, rest) = @rest.trim().cut(' ')
@@ -74,4 +81,8 @@ fn Words.rows(edit self) -> Rows { Rows.of(@number(:rows)) else fail ParseError.
 fn Words.totals(edit self) -> Totals {
   partitions = PartitionCount.of(@number(:partitions)) else fail ParseError.invalid(:partitions)
   Totals { partitions, rows: @rows() }
+}
+
+fn Words.timeout(edit self) -> Duration {
+  if @is_empty() { forever } else { Duration.from_seconds(@number(:seconds)) }
 }

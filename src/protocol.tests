@@ -14,7 +14,8 @@ expect parse("COMPLETE orders 1 1000000 600")
 expect parse("RETRACT orders 1 7") == declare(:retract(7))
 expect parse("STATUS orders 1") == :act(orders, :status)
 expect parse("CONSUMER ann 3") == :join("ann", 3)
-expect parse("CLAIM") == :claim_next
+expect parse("CLAIM") == :claim_next(forever)
+expect parse("CLAIM 30") == :claim_next(30s)
 
 expect parse("") fails :missing(:command)
 expect parse("partition orders 1 0 250") fails :invalid(:command)
@@ -28,3 +29,4 @@ expect parse("PARTITION orders 1 0 9223372036854775808") fails :invalid(:rows)
 expect parse("PARTITION orders 1 0 250 more") fails :invalid(:end)
 expect parse("COMPLETE orders 1 1000001 600") fails :invalid(:partitions)
 expect parse("CONSUMER ann") fails :missing(:seen)
+expect parse("CLAIM soon") fails :invalid(:seconds)

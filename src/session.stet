@@ -1,13 +1,17 @@
 // A consumer's connection, and how far through its feed that has got.
-import server/listener { Connection }
+import net
+import tasks
+import server/listener { Connection, EndReason }
+import server/waiters
 import ./board { Board, SessionId }
 import ./fields { Name }
 import ./owner
 
 // A long backlog goes out in pages, so that it doesn't fill memory or hold up the owner.
 const page_size = 64
+const push_timeout = 30s
 
-pub unique type Session { pub readonly consumer: Name, id: SessionId, sent: Int }
+pub unique type Session { consumer: Name, id: SessionId, sent: Int, has_failed_push: Bool = false }
   cleanup Board.leave(consumer, id)
 
 // A newer connection has taken this consumer's name.
@@ -24,10 +28,15 @@ pub fn Session.unsent(self) -> Int { Board.feed_size(@consumer) - @sent }
 
 fn Session.has_news(self) -> Bool { @unsent() > 0 or not Board.is_current(@consumer, @id) }
 
+fn Session.check_may_send(self) {
+  if @has_failed_push { fail EndReason.aborted }
+  if not Board.is_current(@consumer, @id) { fail Replaced {} }
+}
+
 // Passes each unsent message to `send`, once and in order.
 fn Session.deliver<E>(edit self, send: fn(Str) fails E) {
   while @has_news() {
-    if not Board.is_current(@consumer, @id) { fail Replaced {} }
+    @check_may_send()
 
     // The page is chosen before any wait, so it has nothing that's posted after a takeover.
     end = @sent + min(@unsent(), page_size)
@@ -36,7 +45,7 @@ fn Session.deliver<E>(edit self, send: fn(Str) fails E) {
   }
 }
 
-pub fn Session.catch_up(edit self, edit connection: Connection) {
+fn Session.catch_up(edit self, edit connection: Connection) {
   @deliver(text => connection.send(text))
 }
 
@@ -48,4 +57,65 @@ pub fn Session.read_line(edit self, edit connection: Connection, max_size: Int) 
     news = board.news_for(@consumer)
     if connection.read_line_or(max_size, news, () => @has_news()) is some(line) { return line }
   }
+}
+
+// Waits in line for a version, and returns whether it got one. If so, it has sent the message.
+pub fn Session.claim_next(edit self, edit connection: Connection, timeout: Duration) -> Bool {
+  connection.flush()  // Pushes go straight to the socket, and mustn't pass an earlier reply.
+  consumer = copy @consumer
+  socket = connection.socket
+
+  // Messages go out from a second task, since leaving the queue for one would lose the place in it.
+  has_claimed = tasks.cancel_when_with(
+    edit self,
+    () => wait_in_line(edit connection, consumer, timeout),
+    lent => lent.push_messages(socket),
+  ) catch reason {
+    @check_may_send()  // If that task ended the wait, `reason` would call it a shutdown.
+    fail reason
+  }
+
+  @check_may_send()
+  @catch_up(edit connection)
+  has_claimed
+}
+
+fn wait_in_line(edit connection: Connection, consumer: Name, timeout: Duration) -> Bool {
+  turn = waiters.wait_in_queue(
+    edit connection,
+    [board.queue_key],
+    timeout,
+    waiters.WaitOptions {},
+    query => Board.answer_waiter(query),
+    _ => take_turn(consumer),
+  )
+  match turn {
+    some(:claimed) => true
+    some(:interrupted) => fail EndReason.aborted
+    none => false
+  }
+}
+
+type Turn = claimed | interrupted
+
+fn take_turn(consumer: Name) -> Turn? {
+  has_claimed = owner.claim_next(consumer) catch _ { return :interrupted }
+  if has_claimed { :claimed } else { none }
+}
+
+// Writes messages as they come, until it's canceled, the session is replaced or a write fails.
+fn Session.push_messages(edit self, socket: net.ConnId) {
+  while board.news_for(@consumer).wait_until(forever, () => @has_news()) {
+    @deliver(text => push(socket, text)) catch e {
+      @has_failed_push = e is Unsent(_)
+      return
+    }
+  }
+}
+
+data Unsent {}
+
+// The end of the wait mustn't cancel this, or it could leave half a line on the socket.
+fn push(socket: net.ConnId, text: Str) {
+  if tasks.uncanceled(push_timeout, () => Net.write(socket, text)) is not :sent { fail Unsent {} }
 }

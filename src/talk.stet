@@ -49,11 +49,9 @@ fn run_command(edit connection: Connection, edit joined: Session?, command: Comm
       joined = current
       reply
     }
-    :claim_next => {
+    :claim_next(timeout) => {
       edit current = joined else return replies.anonymous
-      has_claimed = owner.claim_next(current.consumer)
-      current.catch_up(edit connection)
-      if has_claimed { "OK claimed\n" } else { "OK none\n" }
+      if current.claim_next(edit connection, timeout) { "OK claimed\n" } else { "OK none\n" }
     }
   }
 }
