@@ -4,7 +4,7 @@ must not panic
 
 import ./fields { Name, VersionId }
 
-pub type Message = batch(VersionId)
+pub type Message = batch(VersionId) | superseded(VersionId)
 
 pub type Feeds { messages: Map<Name, List<Message>> = Map() }
 

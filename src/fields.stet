@@ -16,3 +16,13 @@ pub type Rows = Int where it >= 0
 
 // One version of one batch.
 pub data VersionId { batch: Name, number: VersionNumber }
+
+// The version that a correction of this one creates.
+pub fn VersionId.next(self) -> VersionId? {
+  claim match result {
+    some(next) => next.batch == @batch and next.number == @number + 1
+    none => @number == max_version
+  }
+
+  VersionId { batch: @batch, number: try VersionNumber.of(@number + 1) }
+}

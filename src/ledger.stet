@@ -17,6 +17,12 @@ pub type Ledger {
     @feeds.times_told(consumer, :batch(id)) == if @claimants.get(id) == consumer { 1 } else { 0 }
   }
 
+  // A superseded version's claimant is told exactly once, and there are no other notices.
+  claim every consumer: Name, id: VersionId {
+    is_due = @claimants.get(id) == consumer and is_superseded(@versions, id)
+    @feeds.times_told(consumer, :superseded(id)) == if is_due { 1 } else { 0 }
+  }
+
   // Nobody is handed a version that isn't released.
   claim every id, _ in @claimants { is_released(@versions, id) }
 
@@ -39,17 +45,24 @@ spec fn is_released(versions: Map<VersionId, Version>, id: VersionId) -> Bool {
   versions.get(id) is some(version) and version.is_released
 }
 
+spec fn is_superseded(versions: Map<VersionId, Version>, id: VersionId) -> Bool {
+  id.next() is some(next) and versions.has(next)
+}
+
 spec fn is_ready(
   versions: Map<VersionId, Version>,
   claimants: Map<VersionId, Name>,
   id: VersionId,
 ) -> Bool {
-  is_released(versions, id) and not claimants.has(id)
+  is_released(versions, id) and not claimants.has(id) and not is_superseded(versions, id)
 }
 
 pub table Refusal | reason: Str {
   unknown         | "there's no such version"
   released        | "a released version can't change"
+  unreleased      | "only a released version can be corrected"
+  superseded      | "that version has already been corrected"
+  full            | "the ledger has no room for it"
 }
 
 pub type Stage =
@@ -58,12 +71,13 @@ pub type Stage =
   | mismatch  // Enough have arrived, but not the right ones, or their rows don't add up.
   | released
   | claimed
+  | superseded
 
 pub data Status { stage: Stage, partitions: Size, rows: i128, declared: Totals?, claimant: Name? }
 
 pub fn Ledger.new() -> Ledger { Ledger {} }
 
-// A batch's first PARTITION or COMPLETE creates its version 1.
+// A batch's first PARTITION or COMPLETE creates its version 1. Only `correct` creates others.
 pub fn Ledger.declare(edit self, id: VersionId, declaration: Declaration) {
   may_create = id.number == 1 and declaration is not :retract(_)
   if not @versions.has(id) and not may_create { fail Refusal.unknown }
@@ -75,6 +89,25 @@ pub fn Ledger.declare(edit self, id: VersionId, declaration: Declaration) {
 
   version.declare(declaration)
   if version.is_released { @queue.push_back(id) }
+}
+
+// Supersedes a released version with an empty one, which is then declared like any other.
+pub fn Ledger.correct(edit self, id: VersionId) -> VersionId {
+  claim succeeds
+    == (is_released(old @versions, id)
+      and not is_superseded(old @versions, id)
+      and id.next() is not none)
+  claim if succeeds { result == id.next() and @versions.get(result) == Version() }
+  claim if fails { identical(self, old self) }
+
+  version = @versions.get(id) else fail Refusal.unknown
+  if not version.is_released { fail Refusal.unreleased }
+  next = id.next() else fail Refusal.full
+  if @versions.has(next) { fail Refusal.superseded }
+
+  @versions[next] = Version()
+  if @claimants.get(id) is some(claimant) { @feeds.post(claimant, :superseded(id)) }
+  next
 }
 
 // Returns the version that the next claim will get, and drops any ahead of it that can't be
@@ -119,6 +152,7 @@ pub fn Ledger.status(self, id: VersionId) -> Status {
 
 fn Ledger.stage(self, id: VersionId) -> Stage {
   version = @versions.get(id) else return :open
+  if id.next() is some(next) and @versions.has(next) { return :superseded }
   if @claimants.has(id) { return :claimed }
   if version.is_released { return :released }
   totals = version.declared else return :open

@@ -84,3 +84,28 @@ test "versions are handed out once each, in the order of their release" {
   expect ledger.feeds.of("bo") == [:batch(first("slow"))]
   expect ledger.status(first("slow")) is Status { stage: :claimed, claimant: some("bo"), .. }
 }
+
+test "each correction tells the claimant of that version, once" {
+  var ledger = Ledger()
+  ledger.release(orders)
+  _ = ledger.claim_next("ann")
+  second = ledger.correct(orders)
+  expect ledger.correct(orders) fails :superseded
+  expect ledger.correct(second) fails :unreleased
+  expect ledger.claim_next("bo") is none
+
+  ledger.release(second)
+  _ = ledger.claim_next("bo")
+  expect ledger.correct(second).number == 3
+  expect ledger.feeds.of("ann") == [:batch(orders), :superseded(orders)]
+  expect ledger.feeds.of("bo") == [:batch(second), :superseded(second)]
+}
+
+test "a version that's corrected before it's claimed is never handed out" {
+  var ledger = Ledger()
+  for batch in ["a", "b", "c"] { ledger.release(first(batch)) }
+  second = ledger.correct(first("b"))
+  ledger.release(second)
+  for _ in 0..4 { _ = ledger.claim_next("ann") }
+  expect ledger.feeds.of("ann") == [:batch(first("a")), :batch(first("c")), :batch(second)]
+}

@@ -133,6 +133,57 @@ test "a consumer's new connection replaces its old one" {
   })
 }
 
+// ## Corrections
+
+// Ann joins, and claims version 1 of orders.
+fn claim_orders() {
+  join("ann")
+  release("orders")
+  expect send("ann", "CLAIM") == ["BATCH 1 orders 1 partitions=1 rows=5", "OK claimed"]
+}
+
+test "a correction makes a new version, leaves the old one alone, and tells its claimant" {
+  with_server(() => {
+    claim_orders()
+    join("bo")
+    expect send("job", "CORRECT orders 1") == ["OK version=2"]
+    expect receive("ann") == ["SUPERSEDED 2 orders 1 by=2"]
+    expect send("job", "CORRECT orders 1\nCORRECT orders 2") == [
+      "ERR superseded (that version has already been corrected)",
+      "ERR unreleased (only a released version can be corrected)",
+    ]
+
+    release("orders", version: 2, rows: 7)
+    expect send("bo", "CLAIM") == ["BATCH 1 orders 2 partitions=1 rows=7", "OK claimed"]
+    expect send("ann", "STATUS orders 1") == ["OK superseded partitions=1/1 rows=5/5 claimant=ann"]
+  })
+}
+
+test "a waiting consumer gets its notice at once, and keeps its place" {
+  with_server(() => {
+    claim_orders()
+    join("bo")
+    for consumer in ["ann", "bo"] { expect send(consumer, "CLAIM") == [] }
+    _ = send("job", "CORRECT orders 1")
+    expect receive("ann") == ["SUPERSEDED 2 orders 1 by=2"]
+
+    release("orders", version: 2)
+    expect receive("ann") == ["BATCH 3 orders 2 partitions=1 rows=5", "OK claimed"]
+    expect receive("bo") == []
+  })
+}
+
+test "a notice waits for a consumer that's away" {
+  with_server(() => {
+    claim_orders()
+    close("ann")
+    _ = send("job", "CORRECT orders 1")
+    expect send("ann", "CONSUMER ann 1") == ["OK unseen=1", "SUPERSEDED 2 orders 1 by=2"]
+    close("ann")
+    expect send("ann", "CONSUMER ann 2") == ["OK unseen=0"]
+  })
+}
+
 // ## Connections
 
 test "a bad field is named, and the connection carries on" {

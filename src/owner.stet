@@ -73,6 +73,11 @@ fn answer(edit ledger: Ledger, request: Request) -> Reply {
 fn apply(edit ledger: Ledger, id: VersionId, action: Action) -> Text fails Refusal {
   match action {
     :declare(declaration) => ledger.declare(id, declaration)
+    :correct => {
+      next = ledger.correct(id)
+      if ledger.status(id).claimant is some(claimant) { announce_feed(ledger, claimant) }
+      return "OK version={next.number}\n"
+    }
     :status => {}
   }
 

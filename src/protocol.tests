@@ -12,6 +12,7 @@ expect parse("COMPLETE orders 1 1000000 600")
   == declare(:complete(Totals { partitions: 1_000_000, rows: 600 }))
 
 expect parse("RETRACT orders 1 7") == declare(:retract(7))
+expect parse("CORRECT orders 1") == :act(orders, :correct)
 expect parse("STATUS orders 1") == :act(orders, :status)
 expect parse("CONSUMER ann 3") == :join("ann", 3)
 expect parse("CLAIM") == :claim_next(forever)

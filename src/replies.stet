@@ -14,9 +14,13 @@ pub fn status(of: Status) -> Text {
 }
 
 pub fn message(ledger: Ledger, number: Int, told: Message) -> Text {
-  :batch(id) = told
-  size = ledger.status(id) catch _ { panic("a feed names only versions that exist") }
-  "BATCH {number} {id.batch} {id.number} partitions={size.partitions} rows={size.rows}\n"
+  match told {
+    :batch(id) => {
+      size = ledger.status(id) catch _ { panic("a feed names only versions that exist") }
+      "BATCH {number} {id.batch} {id.number} partitions={size.partitions} rows={size.rows}\n"
+    }
+    :superseded(id) => "SUPERSEDED {number} {id.batch} {id.number} by={id.number + 1}\n"
+  }
 }
 
 pub const anonymous = "ERR anonymous (send CONSUMER first)\n"
