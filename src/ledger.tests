@@ -109,3 +109,120 @@ test "a version that's corrected before it's claimed is never handed out" {
   for _ in 0..4 { _ = ledger.claim_next("ann") }
   expect ledger.feeds.of("ann") == [:batch(first("a")), :batch(first("c")), :batch(second)]
 }
+
+// ## A plain model, written from the spec
+
+type Few = Int where 0 <= it <= 2  // With so few values, random steps often meet.
+type Target = a1 | a2 | a3 | b1
+
+type Step =
+  | write(Target, partition: Few, rows: Few)
+  | finish(Target, partitions: Few, rows: Few)
+  | retract(Target, partition: Few)
+  | correct(Target)
+  | claim_next(consumer: Few)
+
+fn Target.id(self) -> VersionId {
+  match self {
+    :a1 => VersionId { batch: "a", number: 1 }
+    :a2 => VersionId { batch: "a", number: 2 }
+    :a3 => VersionId { batch: "a", number: 3 }
+    :b1 => VersionId { batch: "b", number: 1 }
+  }
+}
+
+data Sheet {
+  rows: List<Int?> = [none, none, none],
+  totals: (Int, Int)? = none,
+  claimant: Int? = none,
+  is_corrected: Bool = false,
+}
+
+fn Sheet.is_whole(self) -> Bool {
+  (partitions, rows) = @totals else return false
+  @rows[..partitions].all(count => count is not none)
+    and @rows[partitions..].all(count => count is none)
+    and @rows.sum(count => count else 0) == rows
+}
+
+data Model {
+  sheets: Map<VersionId, Sheet> = Map(),
+  released: List<VersionId> = [],
+  feeds: List<List<feeds.Message>> = [[], [], []],
+}
+
+// Each of these returns whether the step is accepted.
+fn Model.change(edit self, id: VersionId, make_edit: fn(edit Sheet)) -> Bool {
+  if id.number > 1 and not @sheets.has(id) { return false }
+  before = @sheets.get(id) else Sheet {}
+  var after = copy before
+  make_edit(edit after)
+  if before.is_whole() { return after == before }
+  if after.is_whole() { @released.push(id) }
+  @sheets[id] = after
+  true
+}
+
+fn Model.correct(edit self, id: VersionId) -> Bool {
+  edit sheet = @sheets.get(id) else return false
+  if not sheet.is_whole() or sheet.is_corrected { return false }
+  sheet.is_corrected = true
+  if sheet.claimant is some(claimant) { @feeds[claimant].push(:superseded(id)) }
+  @sheets[VersionId { batch: id.batch, number: id.number + 1 }] = Sheet {}
+  true
+}
+
+fn Model.claim_next(edit self, consumer: Int) -> Bool {
+  for id in @released {
+    edit sheet = @sheets.get(id) else panic("it was released")
+    if sheet.claimant is none and not sheet.is_corrected {
+      sheet.claimant = consumer
+      @feeds[consumer].push(:batch(id))
+      return true
+    }
+  }
+
+  false
+}
+
+fn Model.accepts(edit self, step: Step) -> Bool {
+  match step {
+    :write(to, at, rows) => @change(to.id(), sheet => { sheet.rows[at] = rows })
+    :finish(to, count, rows) => @change(to.id(), sheet => { sheet.totals = (count, rows) })
+    :retract(to, at) =>
+      @sheets.has(to.id()) and @change(to.id(), sheet => { sheet.rows[at] = none })
+    :correct(to) => @correct(to.id())
+    :claim_next(consumer) => @claim_next(consumer)
+  }
+}
+
+fn Ledger.accepts(edit self, step: Step) -> Bool {
+  {
+    match step {
+      :write(to, at, rows) => @declare(to.id(), :partition(at, rows))
+      :finish(to, count, rows) => @declare(to.id(), complete(count, rows))
+      :retract(to, at) => @declare(to.id(), :retract(at))
+      :correct(to) => _ = @correct(to.id())
+      :claim_next(consumer) => return @claim_next("c{consumer}") is not none
+    }
+  } catch _ {
+    return false
+  }
+
+  true
+}
+
+test "the ledger agrees with a plain model" (steps: List<Step>) {
+  var ledger = Ledger(), model = Model {}
+  for step in steps {
+    expect ledger.accepts(step) == model.accepts(step)
+    for consumer, feed in model.feeds { expect ledger.feeds.of("c{consumer}") == feed }
+    for id, sheet in model.sheets {
+      status = ledger.status(id)
+      expect (status.stage is :released | :claimed | :superseded) == sheet.is_whole()
+      expect (status.stage is :superseded) == sheet.is_corrected
+      expect status.partitions == sheet.rows.count(count => count is not none)
+      expect status.rows == sheet.rows.sum(count => count else 0)
+    }
+  }
+}

@@ -31,3 +31,49 @@ expect parse("PARTITION orders 1 0 250 more") fails :invalid(:end)
 expect parse("COMPLETE orders 1 1000001 600") fails :invalid(:partitions)
 expect parse("CONSUMER ann") fails :missing(:seen)
 expect parse("CLAIM soon") fails :invalid(:seconds)
+
+// A good line for each command, and the field that each of its words is.
+const samples: List<(Text, List<Field>)> = [
+  ("PARTITION orders 1 0 250", [:command, :batch, :version, :partition, :rows]),
+  ("COMPLETE orders 1 2 600", [:command, :batch, :version, :partitions, :rows]),
+  ("RETRACT orders 1 0", [:command, :batch, :version, :partition]),
+  ("CORRECT orders 1", [:command, :batch, :version]),
+  ("STATUS orders 1", [:command, :batch, :version]),
+  ("CONSUMER ann 0", [:command, :consumer, :seen]),
+  ("CLAIM 30", [:command, :seconds]),
+]
+
+fn error_in(line: [u8]) -> ParseError? {
+  _ = parse(line) catch error { return error }
+  none
+}
+
+test "whichever field is spoiled or left off, the error names it" {
+  for (line, names) in samples {
+    expect error_in(line) is none
+    expect error_in("{line} 0") == :invalid(:end)
+
+    words = line.words().list()
+    for at, field in names {
+      before = words[..at].join(" ")
+      after = words[at + 1..].join(" ")
+      var spoiled: List<Text> = ["a\rb", "1\t2", "\u{7f}", "\u{661}", "9".repeat(129)]
+      if field is not :batch | :consumer { spoiled.extend(["-1", "+1", "1.0", "1e3", "1_0", "x"]) }
+      for word in spoiled {
+        expect error_in("{before} {word} {after}") == :invalid(field)
+      }
+
+      if field is not :seconds { expect error_in(before) == :missing(field) }
+    }
+  }
+}
+
+test "values of any size are read back as they were written" (
+  number: VersionNumber,
+  partition: Partition,
+  rows: Rows,
+) {
+  id = VersionId { batch: "x".repeat(1 + rows % 128), number }
+  expect parse("PARTITION {id.batch} {number} {partition} {rows}")
+    == :act(id, :declare(:partition(partition, rows)))
+}
