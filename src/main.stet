@@ -29,7 +29,7 @@ fn serve(address: net.Address) -> Bool {
 }
 
 // The exit code is 2 for a bad option, and 1 for any other failure.
-fn main() {
+pub fn main() {
   has_listened = serve(cli.read<Options>("handoff").listen)
   if not has_listened { tasks.quit(1) }
 }

@@ -8,8 +8,11 @@ import ./session { Replaced, Session }
 
 const max_line_size = 1024
 
-// A consumer has no idle timeout, so half a line needs a limit of its own.
-pub const options: listener.Options = listener.Options { read_timeout: 60s, shutdown_timeout: 4s }
+pub const options: listener.Options = listener.Options {
+  read_timeout: 60s,  // A consumer has no idle timeout, so half a line needs a limit of its own.
+  shutdown_timeout: 4s,
+  files_per_connection: 0,
+}
 
 pub fn handle_connection(edit connection: Connection) {
   serve_commands(edit connection) catch Replaced(_) { connection.send("BYE replaced\n") }
