@@ -77,6 +77,10 @@ pub data Status { stage: Stage, partitions: Size, rows: i128, declared: Totals?,
 
 pub fn Ledger.new() -> Ledger { Ledger {} }
 
+pub fn Ledger.size(self) -> Size { @versions.size }
+
+pub fn Ledger.queue_size(self) -> Size { @queue.size }
+
 // A batch's first PARTITION or COMPLETE creates its version 1. Only `correct` creates others.
 pub fn Ledger.declare(edit self, id: VersionId, declaration: Declaration) {
   may_create = id.number == 1 and declaration is not :retract(_)

@@ -1,4 +1,5 @@
 // The one task that holds the ledger. It applies requests in the order that they arrive.
+import server/config
 import server/listener { EndReason }
 import server/mailbox
 import ./board { Board }
@@ -6,6 +7,10 @@ import ./fields { Name, VersionId }
 import ./ledger { Ledger, Refusal }
 import ./protocol { Action }
 import ./replies
+
+// Generous estimates, for the longest names. test/full.stet checks them.
+const claim_bytes = 1536
+const version_bytes = 256
 
 pub type Request =
   | act(VersionId, Action)
@@ -71,6 +76,8 @@ fn answer(edit ledger: Ledger, request: Request) -> Reply {
 }
 
 fn apply(edit ledger: Ledger, id: VersionId, action: Action) -> Text fails Refusal {
+  if action is not :status and not has_room(ledger) { fail Refusal.full }
+
   match action {
     :declare(declaration) => ledger.declare(id, declaration)
     :correct => {
@@ -82,6 +89,12 @@ fn apply(edit ledger: Ledger, id: VersionId, action: Action) -> Text fails Refus
   }
 
   replies.status(ledger.status(id))
+}
+
+// Claims are never refused, so that a full ledger can still be emptied. Their memory is set aside
+// here, and so is enough for the table of versions to double.
+fn has_room(ledger: Ledger) -> Bool {
+  config.has_memory_for_growth(ledger.queue_size() * claim_bytes + ledger.size() * version_bytes)
 }
 
 fn announce_feed(ledger: Ledger, consumer: Name) {
