@@ -184,6 +184,42 @@ test "a notice waits for a consumer that's away" {
   })
 }
 
+// Ann waits at the front of the queue, and stops reading while 100 KB of notices fall due. Returns
+// the batches' names.
+fn stall_ann() -> List<Text> {
+  names = List.filled_by(700, number => number.zero_pad(128))
+  for consumer in ["ann", "bo"] { join(consumer) }
+  for some_names in names.chunks(100) {
+    _ = send("ann", some_names.map(name => "COMPLETE {name} 1 0 0\nCLAIM").join("\n"))
+  }
+
+  for consumer in ["ann", "bo"] { expect send(consumer, "CLAIM") == [] }
+  _ = send("job", names.map(name => "CORRECT {name} 1").join("\n"))
+  names
+}
+
+test "a waiting consumer that reads slowly holds up nobody, and misses nothing" {
+  with_server(() => {
+    names = stall_ann()
+    _ = send("job", "COMPLETE a 1 0 0\nCOMPLETE b 1 0 0")
+    expect receive("bo") == ["BATCH 1 b 1 partitions=0 rows=0", "OK claimed"]
+
+    notices = List.filled_by(700, at => "SUPERSEDED {701 + at} {names[at]} 1 by=2")
+    expect receive("ann") == notices + ["BATCH 1401 a 1 partitions=0 rows=0", "OK claimed"]
+  })
+}
+
+test "a waiting consumer that stops reading is dropped, and can resume" {
+  with_server(() => {
+    names = stall_ann()
+    wait(31s)
+    _ = send("job", "COMPLETE a 1 0 0")
+    expect receive("bo") == ["BATCH 1 a 1 partitions=0 rows=0", "OK claimed"]
+    expect send("new", "CONSUMER ann 1399")
+      == ["OK unseen=1", "SUPERSEDED 1400 {names[699]} 1 by=2"]
+  })
+}
+
 // ## Connections
 
 test "a bad field is named, and the connection carries on" {
