@@ -83,6 +83,18 @@ pub fn Ledger.queue_size(self) -> Size { @queue.size }
 
 // A batch's first PARTITION or COMPLETE creates its version 1. Only `correct` creates others.
 pub fn Ledger.declare(edit self, id: VersionId, declaration: Declaration) {
+  // A version that isn't released takes any declaration, and no other version is touched.
+  claim if (old @versions).has(id) and not is_released(old @versions, id) { succeeds }
+  claim if succeeds {
+    @versions.get(id) is some(after) and after.agrees_with(declaration)
+  }
+
+  claim every other: VersionId {
+    other == id or @versions.get(other) == (old @versions).get(other)
+  }
+
+  claim if fails { identical(self, old self) }
+
   may_create = id.number == 1 and declaration is not :retract(_)
   if not @versions.has(id) and not may_create { fail Refusal.unknown }
   edit version = @versions.get_or_insert(id, Version())

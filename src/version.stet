@@ -40,6 +40,16 @@ pub fn Version.agrees_with(self, declaration: Declaration) -> Bool {
 pub fn Version.declare(edit self, declaration: Declaration) {
   proved require not @is_released
 
+  // It records what was declared, and nothing else.
+  claim @declared == if declaration is :complete(totals) { totals } else { old @declared }
+  claim every number: Partition {
+    @partitions.get(number) == match declaration {
+      :partition(named, rows) if named == number => rows
+      :retract(named) if named == number => none
+      else => (old @partitions).get(number)
+    }
+  }
+
   proof sum_bounds(@partitions.values(), rows => rows, 0, Int.max_value())
 
   match declaration {
