@@ -220,7 +220,28 @@ test "a waiting consumer that stops reading is dropped, and can resume" {
   })
 }
 
+test "a stalled connection that has been replaced claims nothing more" {
+  with_server(() => {
+    _ = stall_ann()
+    expect send("new", "CONSUMER ann 1400") == ["OK unseen=0"]
+    _ = send("job", "COMPLETE a 1 0 0")
+    expect receive("bo") == ["BATCH 1 a 1 partitions=0 rows=0", "OK claimed"]
+  })
+}
+
 // ## Connections
+
+test "a line that's cut off by a disconnect isn't run" {
+  with_server(() => {
+    expect exchange("job", "PARTITION orders 1 0 25") == []
+    close("job")
+    expect send("lead", "STATUS orders 1") == ["ERR unknown (there's no such version)"]
+  })
+}
+
+test "a batch may be named like a path or a URL" {
+  with_server(() => release(each("/data/2027-01-07", "s3://lake/orders", "http://a/b", "*")))
+}
 
 test "a bad field is named, and the connection carries on" {
   with_server(() => {

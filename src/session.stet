@@ -63,12 +63,13 @@ pub fn Session.read_line(edit self, edit connection: Connection, max_size: Int) 
 pub fn Session.claim_next(edit self, edit connection: Connection, timeout: Duration) -> Bool {
   connection.flush()  // Pushes go straight to the socket, and mustn't pass an earlier reply.
   consumer = copy @consumer
+  id = @id
   socket = connection.socket
 
   // Messages go out from a second task, since leaving the queue for one would lose the place in it.
   has_claimed = tasks.cancel_when_with(
     edit self,
-    () => wait_in_line(edit connection, consumer, timeout),
+    () => wait_in_line(edit connection, consumer, id, timeout),
     lent => lent.push_messages(socket),
   ) catch reason {
     @check_may_send()  // If that task ended the wait, `reason` would call it a shutdown.
@@ -80,14 +81,19 @@ pub fn Session.claim_next(edit self, edit connection: Connection, timeout: Durat
   has_claimed
 }
 
-fn wait_in_line(edit connection: Connection, consumer: Name, timeout: Duration) -> Bool {
+fn wait_in_line(
+  edit connection: Connection,
+  consumer: Name,
+  id: SessionId,
+  timeout: Duration,
+) -> Bool {
   turn = waiters.wait_in_queue(
     edit connection,
     [board.queue_key],
     timeout,
     waiters.WaitOptions {},
     query => Board.answer_waiter(query),
-    _ => take_turn(consumer),
+    _ => take_turn(consumer, id),
   )
   match turn {
     some(:claimed) => true
@@ -98,7 +104,10 @@ fn wait_in_line(edit connection: Connection, consumer: Name, timeout: Duration) 
 
 type Turn = claimed | interrupted
 
-fn take_turn(consumer: Name) -> Turn? {
+fn take_turn(consumer: Name, id: SessionId) -> Turn? {
+  // A replaced session is still in the queue if it's stuck in a write.
+  if not Board.is_current(consumer, id) { return :interrupted }
+
   has_claimed = owner.claim_next(consumer) catch _ { return :interrupted }
   if has_claimed { :claimed } else { none }
 }
