@@ -1,5 +1,4 @@
 // Scripted producers and consumers race each other against the real server, on simulated sockets.
-import arrays
 import fake_net
 import sim
 import system { FakeEnv }
@@ -112,7 +111,7 @@ fn Log.who_heard(self, message: Str) -> List<Text> {
 }
 
 // The delays pace the two jobs, the lead, the consumers' arrivals and the two rival corrections.
-fn race(delays: [Int; 6]) -> Log {
+fn race(delays: [Int]) -> Log {
   var clients = [
     producer("job 0", delays[0], batch => "PARTITION {batch} 1 0 3\n"),
     producer("job 1", delays[1], batch => "PARTITION {batch} 1 1 4\n"),
@@ -157,7 +156,7 @@ fn check_rules(log: Log) {
 }
 
 test "whatever the timing, a version has one claimant, who gets one notice" (delays: [Delay; 6]) {
-  check_rules(race(arrays.map(delays, delay => Int(delay))))
+  check_rules(race(delays.map(delay => Int(delay))))
 }
 
 test "the same holds however the server's tasks are ordered or delayed" {
