@@ -1,2 +1,79 @@
 # Batch Handoff Ledger
-A TCP server that hands batches from producers to consumers. SPEC.md describes it.
+A TCP server that hands batches from producers to consumers. It releases a batch once its partitions add up, gives it to one consumer, and tells that consumer if a correction supersedes it.
+
+The ledger is in memory, so a restart empties it. There's no sign-in, so listen only where every client is trusted.
+
+    stet build
+    tmp/main --listen 127.0.0.1:7000
+
+Then, from bash:
+
+    exec 3<> /dev/tcp/127.0.0.1/7000
+    printf '%s\n' 'PARTITION orders 1 0 250' 'COMPLETE orders 1 2 600' 'PARTITION orders 1 1 350' \
+      'CONSUMER ann 0' 'CLAIM' 'CORRECT orders 1' >&3
+    head -n 8 <&3
+
+That prints:
+
+    OK open partitions=1/? rows=250/?
+    OK waiting partitions=1/2 rows=250/600
+    OK released partitions=2/2 rows=600/600
+    OK unseen=0
+    BATCH 1 orders 1 partitions=2 rows=600
+    OK claimed
+    OK version=2
+    SUPERSEDED 2 orders 1 by=2
+
+## The protocol
+A command is a line of up to 1,024 bytes, with spaces between its fields. Each gets one reply, in order, which begins with `OK` or `ERR`. A name is 1 to 128 printable ASCII characters. A batch's versions count from 1, and its partitions, of which there can be a million, from 0.
+
+### Producers
+| Command | What it does |
+|-|-|
+| `PARTITION batch version partition rows` | Declares that a partition has been written |
+| `COMPLETE batch version partitions rows` | Declares how many partitions and rows there are in all. It may come before them |
+| `RETRACT batch version partition` | Takes back a partition that was declared by mistake |
+| `STATUS batch version` | Changes nothing |
+| `CORRECT batch version` | Supersedes a released version, and replies `OK version=N`. That new version starts empty, and is declared like the first |
+
+The first four reply `OK stage partitions=arrived/declared rows=arrived/declared`, followed by `claimant=name` if there is one. The stage is `open` (no COMPLETE yet), `waiting` (too few partitions), `mismatch`, `released`, `claimed` or `superseded`.
+
+Until a version is released, a declaration replaces any earlier one of the same thing, which is how to mend a mismatch. After that, a repeat is accepted and a change is refused.
+
+### Consumers
+| Command | What it does |
+|-|-|
+| `CONSUMER name seen` | Names this connection's consumer, and replies `OK unseen=N`. The messages after number `seen` follow. A new consumer sends 0 |
+| `CLAIM [seconds]` | Waits its turn for the oldest released version. Sends a BATCH message and then `OK claimed`, or `OK none` if the time runs out or the server is stopping |
+
+Messages can come before or after any reply. Each consumer's are numbered from 1:
+
+    BATCH number batch version partitions=P rows=R
+    SUPERSEDED number batch version by=N
+
+**Keep the number of the last message that you handled,** and give it as `seen` when you reconnect. You then get each message exactly once, even if it was lost with the connection or fell due while you were away. A lower number replays the later messages.
+
+Give each worker its own name, since a new connection under a name replaces the old one.
+
+### Errors
+`ERR missing FIELD` and `ERR invalid FIELD` name the first field at fault, which is `end` if there are too many. The connection stays open, unless that's `command`, or `line` for one that's too long. The other errors are `unknown`, `released`, `unreleased`, `superseded`, `full`, `anonymous`, `joined` and `ahead`. Each is followed by an explanation in parentheses, and changes nothing.
+
+When the server closes a connection, it may first send `BYE idle`, `BYE replaced`, `BYE busy` or `BYE stopping`.
+
+## What's proved
+These hold for the ledger (src/ledger.stet, version.stet and feeds.stet), whatever it's asked and in any order:
+- A version is released exactly when it has every declared partition and no others, and their rows add up to the declared total.
+- A claim gets a version that's released, unclaimed and not superseded, and gets nothing only if there's no such version.
+- A version has at most one claimant, who never changes. That consumer's messages have one BATCH for it, and nobody else's have any.
+- A released version's partitions and totals never change. A correction creates the next version, empty.
+- The messages of a superseded version's claimant have exactly one notice of it, and there are no other notices.
+- Neither the ledger nor the parser can panic, short of running out of memory. So a line gives either one command whose values are in range, or an error that names a field.
+
+## What's only tested
+- That the parser reads the right values, and that the field it names is the one at fault.
+- Getting commands to the ledger and messages to consumers, once each, through races, lost connections and slow readers.
+- The order: the oldest version goes first, to the consumer who has waited longest.
+- The text of replies, shutdown, a batch of a million partitions, and that a full ledger can still be emptied.
+
+## The code
+src/talk.stet handles a connection, with protocol.stet to parse its lines and replies.stet to word the answers. It passes commands to the one task in owner.stet, which holds the ledger. That task posts its news in board.stet, which wakes the consumers' connections in session.stet.
