@@ -26,6 +26,11 @@ pub type Ledger {
   // Nobody is handed a version that isn't released.
   claim every id, _ in @claimants { is_released(@versions, id) }
 
+  // A later version exists only to supersede one that was released.
+  claim every id, _ in @versions {
+    id.number == 1 or is_released(@versions, VersionId { ..id, number: id.number - 1 })
+  }
+
   // No version that's ready is lost.
   claim every id: VersionId {
     if is_ready(@versions, @claimants, id) { @queue.has(id) }
@@ -83,16 +88,25 @@ pub fn Ledger.queue_size(self) -> Size { @queue.size }
 
 // A batch's first PARTITION or COMPLETE creates its version 1. Only `correct` creates others.
 pub fn Ledger.declare(edit self, id: VersionId, declaration: Declaration) {
-  // A version that isn't released takes any declaration, and no other version is touched.
-  claim if (old @versions).has(id) and not is_released(old @versions, id) { succeeds }
+  // It's refused only if it would change a released version, or there's no version to take it.
+  claim match (old @versions).get(id) {
+    some(before) if before.is_released and not before.records(before, declaration) =>
+      fails Refusal.released
+    none if id.number > 1 or declaration is :retract(_) => fails Refusal.unknown
+    else => succeeds
+  }
+
+  // The version keeps all else that was declared of it, and no other version is touched.
   claim if succeeds {
-    @versions.get(id) is some(after) and after.agrees_with(declaration)
+    before = (old @versions).get(id) else Version()
+    @versions.get(id) is some(after) and after.records(before, declaration)
   }
 
   claim every other: VersionId {
     other == id or @versions.get(other) == (old @versions).get(other)
   }
 
+  claim identical(@claimants, old @claimants) and identical(@feeds, old @feeds)
   claim if fails { identical(self, old self) }
 
   may_create = id.number == 1 and declaration is not :retract(_)

@@ -110,6 +110,14 @@ test "a version that's corrected before it's claimed is never handed out" {
   expect ledger.feeds.of("ann") == [:batch(first("a")), :batch(first("c")), :batch(second)]
 }
 
+test "a declaration can't supersede a version" {
+  var ledger = Ledger()
+  ledger.release(orders)
+  declaration: Declaration = each(:partition(0, 1), complete(0, 0), :retract(0))
+  expect ledger.declare(VersionId { ..orders, number: each(2, 3) }, declaration) fails :unknown
+  expect ledger.claim_next("ann") == orders
+}
+
 // ## A plain model, written from the spec
 
 type Few = Int where 0 <= it <= 2  // With so few values, random steps often meet.

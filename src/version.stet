@@ -25,10 +25,30 @@ spec fn adds_up(partitions: Map<Partition, Rows>, totals: Totals) -> Bool {
   none_missing and none_extra and partitions.values().sum() == totals.rows
 }
 
-pub fn Version.new() -> Version { Version {} }
+pub spec fn Version.is_blank(self) -> Bool { @partitions.size == 0 and @declared is none }
+
+// Whether this is `before` with the declaration recorded, and nothing else changed.
+pub spec fn Version.records(self, before: Version, declaration: Declaration) -> Bool {
+  has_totals = @declared == if declaration is :complete(totals) { totals } else { before.declared }
+  has_totals and every number: Partition {
+    @partitions.get(number) == match declaration {
+      :partition(named, rows) if named == number => rows
+      :retract(named) if named == number => none
+      else => before.partitions.get(number)
+    }
+  }
+}
+
+pub fn Version.new() -> Version {
+  claim result.is_blank()
+
+  Version {}
+}
 
 // Returns whether the declaration says only what the version already does, as a retry would.
 pub fn Version.agrees_with(self, declaration: Declaration) -> Bool {
+  claim result == @records(self, declaration)
+
   match declaration {
     :partition(number, rows) => @partitions.get(number) == rows
     :complete(totals) => @declared == totals
@@ -39,16 +59,7 @@ pub fn Version.agrees_with(self, declaration: Declaration) -> Bool {
 // A later declaration replaces an earlier one, so a job that got its count wrong can be run again.
 pub fn Version.declare(edit self, declaration: Declaration) {
   proved require not @is_released
-
-  // It records what was declared, and nothing else.
-  claim @declared == if declaration is :complete(totals) { totals } else { old @declared }
-  claim every number: Partition {
-    @partitions.get(number) == match declaration {
-      :partition(named, rows) if named == number => rows
-      :retract(named) if named == number => none
-      else => (old @partitions).get(number)
-    }
-  }
+  claim @records(old self, declaration)
 
   proof sum_bounds(@partitions.values(), rows => rows, 0, Int.max_value())
 
