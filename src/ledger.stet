@@ -2,7 +2,7 @@
 // here waits or uses a port.
 must not panic
 
-import ./feeds { Feeds }
+import ./feeds { Feeds, Message }
 import ./fields { Name, VersionId }
 import ./version { Declaration, Totals, Version }
 
@@ -44,6 +44,11 @@ pub type Ledger {
   }
   claim every method {
     every id, consumer in old @claimants { @claimants.get(id) == consumer }
+  }
+
+  // A message keeps its number, so a consumer that resumes neither misses one nor gets one twice.
+  claim every method {
+    every consumer: Name { (old @feeds).of(consumer).is_prefix_of(@feeds.of(consumer)) }
   }
 
 spec fn is_released(versions: Map<VersionId, Version>, id: VersionId) -> Bool {
@@ -123,11 +128,34 @@ pub fn Ledger.declare(edit self, id: VersionId, declaration: Declaration) {
 
 // Supersedes a released version with an empty one, which is then declared like any other.
 pub fn Ledger.correct(edit self, id: VersionId) -> VersionId {
-  claim succeeds
-    == (is_released(old @versions, id)
-      and not is_superseded(old @versions, id)
-      and id.next() is not none)
-  claim if succeeds { result == id.next() and @versions.get(result) == Version() }
+  claim if not (old @versions).has(id) {
+    fails Refusal.unknown
+  } else if not is_released(old @versions, id) {
+    fails Refusal.unreleased
+  } else if is_superseded(old @versions, id) {
+    fails Refusal.superseded
+  } else if id.next() is none {
+    fails Refusal.full
+  } else {
+    succeeds and result == id.next()
+  }
+
+  // It adds one blank version, and no other version is touched.
+  claim if succeeds {
+    @versions.get(result) is some(added) and added.is_blank() and every other: VersionId {
+      other == result or @versions.get(other) == (old @versions).get(other)
+    }
+  }
+
+  // The claimant gets the notice, and nobody gets anything else.
+  claim if succeeds {
+    every consumer: Name {
+      news: [Message] = if @claimants.get(id) == consumer { [:superseded(id)] } else { [] }
+      @feeds.of(consumer) == (old @feeds).of(consumer) + news
+    }
+  }
+
+  claim identical(@claimants, old @claimants)
   claim if fails { identical(self, old self) }
 
   version = @versions.get(id) else fail Refusal.unknown
@@ -148,6 +176,8 @@ pub fn Ledger.next_ready(edit self) -> VersionId? {
     none => every id: VersionId { not is_ready(@versions, @claimants, id) }
   }
 
+  claim identical(self, Ledger { ..old self, queue: @queue })
+
   while @queue.first() is some(id) {
     if @stage(id) is :released { return id }
     _ = @queue.pop_front()
@@ -162,6 +192,18 @@ pub fn Ledger.claim_next(edit self, consumer: Name) -> VersionId? {
     some(id) => is_ready(old @versions, old @claimants, id) and @claimants.get(id) == consumer
     none => every id: VersionId { not is_ready(old @versions, old @claimants, id) }
   }
+
+  // It hands out that version alone, and changes none.
+  claim every other: VersionId {
+    result == other or @claimants.get(other) == (old @claimants).get(other)
+  }
+
+  claim every reader: Name {
+    news: [Message] = if result is some(id) and reader == consumer { [:batch(id)] } else { [] }
+    @feeds.of(reader) == (old @feeds).of(reader) + news
+  }
+
+  claim identical(@versions, old @versions)
 
   id = try @next_ready()
   @claimants[id] = consumer
