@@ -85,6 +85,27 @@ pub type Stage =
 
 pub data Status { stage: Stage, partitions: Size, rows: i128, declared: Totals?, claimant: Name? }
 
+// Whether the status is true of that version.
+pub spec fn Ledger.describes(self, status: Status, id: VersionId) -> Bool {
+  version = @versions.get(id) else return false
+  has_stage = match status.stage {
+    :open => version.declared is none
+    :waiting => version.declared is some(totals) and status.partitions < totals.partitions
+    :mismatch => version.declared is some(totals)
+      and status.partitions >= totals.partitions
+      and not version.is_released
+    :released => is_ready(@versions, @claimants, id)
+    :claimed => @claimants.has(id) and not is_superseded(@versions, id)
+    :superseded => is_superseded(@versions, id)
+  }
+
+  has_stage
+    and status.partitions == version.partitions.size
+    and status.rows == version.partitions.values().sum()
+    and status.declared == version.declared
+    and status.claimant == @claimants.get(id)
+}
+
 pub fn Ledger.new() -> Ledger { Ledger {} }
 
 pub fn Ledger.size(self) -> Size { @versions.size }
@@ -212,6 +233,21 @@ pub fn Ledger.claim_next(edit self, consumer: Name) -> VersionId? {
 }
 
 pub fn Ledger.status(self, id: VersionId) -> Status {
+  claim if @versions.has(id) { succeeds } else { fails Refusal.unknown }
+  claim if succeeds { @describes(result, id) }
+
+  // Nobody is told that a version is out unless its counts are the declared ones, or that it's held
+  // back if it isn't.
+  claim if succeeds {
+    (result.stage is :released | :claimed | :superseded) == is_released(@versions, id)
+  }
+
+  claim if succeeds and is_released(@versions, id) {
+    result.declared is some(totals)
+      and result.partitions == totals.partitions
+      and result.rows == totals.rows
+  }
+
   version = @versions.get(id) else fail Refusal.unknown
   Status {
     stage: @stage(id),

@@ -42,6 +42,7 @@ expect stages([:partition(7, 3), :partition(0, 10), complete(1, 10), :retract(6)
   == [:open, :open, :mismatch, :mismatch, :released]
 
 expect stages([:retract(0)]) fails :unknown
+expect Ledger().status(orders) fails :unknown
 
 test "rows that would wrap around to the total don't match it" {
   most = Int.max_value()

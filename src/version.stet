@@ -18,6 +18,9 @@ pub type Version {
 
   // A version is released exactly when its partitions are the declared ones, and their rows add up.
   claim @is_released == (@declared is some(totals) and adds_up(@partitions, totals))
+  claim if @is_released {
+    @declared is some(totals) and @partitions.size == totals.partitions
+  }
 
 spec fn adds_up(partitions: Map<Partition, Rows>, totals: Totals) -> Bool {
   none_missing = every number in 0..totals.partitions { partitions.has(number) }
