@@ -11,6 +11,7 @@ pub type Ledger {
   queue: Deque<VersionId> = Deque(),  // Versions to hand out, in the order of their release.
   claimants: Map<VersionId, Name> = Map(),
   pub readonly feeds: Feeds = Feeds(),
+  releases: ProofOnly<List<VersionId>> = proof_only([]),  // Every release so far, oldest first.
 }
   // A version is handed to its one claimant, once, and to nobody else.
   claim every consumer: Name, id: VersionId {
@@ -34,6 +35,19 @@ pub type Ledger {
   // No version that's ready is lost.
   claim every id: VersionId {
     if is_ready(@versions, @claimants, id) { @queue.has(id) }
+  }
+
+  // Each release is recorded as it happens, behind all the earlier ones.
+  claim every id: VersionId { @releases.has(id) == is_released(@versions, id) }
+  claim every method {
+    (old @releases).is_prefix_of(@releases) and @releases.size <= (old @releases).size + 1
+  }
+
+  // The queue is the latest releases, and none from before those is ready.
+  claim @queue.size <= @releases.size
+    and @queue.items() == @releases[@releases.size - @queue.size..]
+  claim every id in @releases[..@releases.size - @queue.size] {
+    not is_ready(@versions, @claimants, id)
   }
 
   // A released version never changes, and a claim is never moved.
@@ -65,6 +79,11 @@ spec fn is_ready(
   id: VersionId,
 ) -> Bool {
   is_released(versions, id) and not claimants.has(id) and not is_superseded(versions, id)
+}
+
+// Of the versions that are ready, the one that was released first.
+pub spec fn Ledger.oldest_ready(self) -> VersionId? {
+  @releases.first_where(id => is_ready(@versions, @claimants, id))
 }
 
 pub table Refusal | reason: Str {
@@ -144,7 +163,10 @@ pub fn Ledger.declare(edit self, id: VersionId, declaration: Declaration) {
   }
 
   version.declare(declaration)
-  if version.is_released { @queue.push_back(id) }
+  if version.is_released {
+    @queue.push_back(id)
+    @releases = proof_only(@releases + [id])
+  }
 }
 
 // Supersedes a released version with an empty one, which is then declared like any other.
@@ -197,6 +219,7 @@ pub fn Ledger.next_ready(edit self) -> VersionId? {
     none => every id: VersionId { not is_ready(@versions, @claimants, id) }
   }
 
+  claim result == (old self).oldest_ready()
   claim identical(self, Ledger { ..old self, queue: @queue })
 
   while @queue.first() is some(id) {
@@ -213,6 +236,8 @@ pub fn Ledger.claim_next(edit self, consumer: Name) -> VersionId? {
     some(id) => is_ready(old @versions, old @claimants, id) and @claimants.get(id) == consumer
     none => every id: VersionId { not is_ready(old @versions, old @claimants, id) }
   }
+
+  claim result == (old self).oldest_ready()
 
   // It hands out that version alone, and changes none.
   claim every other: VersionId {

@@ -1,3 +1,5 @@
+import random
+
 const orders = VersionId { batch: "orders", number: 1 }
 
 fn complete(partitions: Int, rows: Int) -> Declaration { :complete(Totals { partitions, rows }) }
@@ -61,7 +63,8 @@ test "a released version accepts a retry, and refuses a change" {
   change: Declaration =
     each(:partition(0, 11), :partition(1, 0), complete(2, 10), complete(1, 11), :retract(0))
   expect ledger.declare(orders, change) fails :released
-  expect ledger == before
+  expect ledger.versions == before.versions and ledger.queue == before.queue
+  expect ledger.claimants == before.claimants and ledger.feeds == before.feeds
 }
 
 fn first(batch: Str) -> VersionId { VersionId { batch, number: 1 } }
@@ -122,7 +125,7 @@ test "a declaration can't supersede a version" {
 // ## A plain model, written from the spec
 
 type Few = Int where 0 <= it <= 2  // With so few values, random steps often meet.
-type Target = a1 | a2 | a3 | b1
+type Target = a1 | a2 | a3 | b1 | another(batch: u8, corrections: Few)
 
 type Step =
   | write(Target, partition: Few, rows: Few)
@@ -137,6 +140,7 @@ fn Target.id(self) -> VersionId {
     :a2 => VersionId { batch: "a", number: 2 }
     :a3 => VersionId { batch: "a", number: 3 }
     :b1 => VersionId { batch: "b", number: 1 }
+    :another(batch, corrections) => VersionId { batch: "n{batch}", number: 1 + corrections }
   }
 }
 
@@ -221,17 +225,48 @@ fn Ledger.accepts(edit self, step: Step) -> Bool {
   true
 }
 
-test "the ledger agrees with a plain model" (steps: List<Step>) {
+fn Sheet.stage(self) -> Stage {
+  (partitions, _) = @totals else return :open
+  if @is_corrected { return :superseded }
+  if @claimant is not none { return :claimed }
+  if @is_whole() { return :released }
+  if @rows.count(count => count is not none) < partitions { :waiting } else { :mismatch }
+}
+
+fn compare_with_model(steps: [Step]) {
   var ledger = Ledger(), model = Model {}
   for step in steps {
     expect ledger.accepts(step) == model.accepts(step)
     for consumer, feed in model.feeds { expect ledger.feeds.of("c{consumer}") == feed }
     for id, sheet in model.sheets {
       status = ledger.status(id)
-      expect (status.stage is :released | :claimed | :superseded) == sheet.is_whole()
-      expect (status.stage is :superseded) == sheet.is_corrected
+      expect status.stage == sheet.stage()
+      expect status.declared.map(totals => (Int(totals.partitions), Int(totals.rows)))
+        == sheet.totals
+      expect status.claimant == sheet.claimant.map(consumer => "c{consumer}")
       expect status.partitions == sheet.rows.count(count => count is not none)
       expect status.rows == sheet.rows.sum(count => count else 0)
     }
   }
+}
+
+test "the ledger agrees with a plain model" (steps: List<Step>) { compare_with_model(steps) }
+
+// Generated steps seldom have more than two versions ready at once. These release faster than they
+// claim, so a long queue builds up, with corrected versions in the middle of it.
+test "it also agrees over a long run of many batches" (seed: u64) {
+  var rng = random.new(seed), steps = List<Step>()
+  for _ in 0..200 {
+    target = Target.another(u8(rng.below(24)), rng.below(3))
+    steps.push(match rng.below(12) {
+      0 => :write(target, 0, rng.below(2))
+      1 => :finish(target, 1, 1)
+      2 => :retract(target, 0)
+      3..=5 => :correct(target)
+      6 => :claim_next(rng.below(3))
+      else => :finish(target, 0, 0)
+    })
+  }
+
+  compare_with_model(steps + List.filled_by(24, at => Step.claim_next(at % 3)))
 }
