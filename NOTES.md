@@ -21,5 +21,5 @@
 - A claim never expires. If its consumer is gone for good, someone can connect under that name, or a producer can correct the batch.
 - A waiting consumer gets its notices at once, and keeps its place. It loses the place if it disconnects or closes its sending side. Commands that it sends after CLAIM run once the wait is over.
 - A connection that hasn't sent CONSUMER is closed after a minute of silence. A consumer may be silent for as long as it likes, but is dropped if it stops reading: after 30 seconds in a CLAIM, and a minute otherwise.
-- Commands are in upper case, numbers are plain digits, and a line may end in CR LF. A blank line isn't a command, so it closes the connection. A line that's cut off by a disconnect isn't run.
+- Commands are in upper case, numbers are plain digits, and a line may end in CR LF. Only spaces separate fields, so a field with a tab beside it is invalid. A blank line isn't a command, so it closes the connection. A line that's cut off by a disconnect isn't run.
 - Nothing is ever removed from the ledger. Near the memory limit (`STET_MEMORY`), every producer's command but STATUS gets `ERR full`, while claims carry on.

@@ -45,13 +45,13 @@ pub fn parse(line: [u8]) -> Command fails ParseError {
   command
 }
 
-// The part of a line that hasn't been parsed yet.
+// The part of a line that hasn't been parsed yet. Only spaces separate words, so a tab spoils one.
 type Words { rest: [u8] }
 
-fn Words.is_empty(self) -> Bool { @rest.trim().is_empty() }
+fn Words.is_empty(self) -> Bool { @rest.trim_start_chars(" ").is_empty() }
 
 fn Words.next(edit self, field: Field) -> [u8] {
-  (word, rest) = @rest.trim().cut(' ')
+  (word, rest) = @rest.trim_start_chars(" ").cut(' ')
   if word.is_empty() { fail ParseError.missing(field) }
   @rest = rest else []
   word

@@ -58,6 +58,10 @@ test "whichever field is spoiled or left off, the error names it" {
       before = words[..at].join(" ")
       after = words[at + 1..].join(" ")
       var spoiled: List<Text> = ["a\rb", "1\t2", "\u{7f}", "\u{661}", "9".repeat(129)]
+      for blank in ["\t", "\r", "\u{c}"] {
+        spoiled.extend(["{blank}{words[at]}", "{words[at]}{blank}", "{blank}"])
+      }
+
       if field is not :batch | :consumer { spoiled.extend(["-1", "+1", "1.0", "1e3", "1_0", "x"]) }
       for word in spoiled {
         expect error_in("{before} {word} {after}") == :invalid(field)
