@@ -1,6 +1,8 @@
 // Parses a line into one command, or fails with the first field that's at fault.
 must not panic
 
+part grammar
+
 import ./fields { max_name_size, max_partitions, max_version }
 import ./fields { Name, Partition, PartitionCount, Rows, VersionId, VersionNumber }
 import ./version { Declaration, Totals }
@@ -28,6 +30,11 @@ pub table Field | expected: Text {
 pub type ParseError = missing(Field) | invalid(Field)
 
 pub fn parse(line: [u8]) -> Command fails ParseError {
+  claim match first_fault(words_of(line)) {
+    some(first) => fails error and error == first
+    none => succeeds and spells(words_of(line), result)
+  }
+
   var words = Words { rest: line }
   verb = words.next(:command)
   command: Command = match verb {
@@ -48,9 +55,22 @@ pub fn parse(line: [u8]) -> Command fails ParseError {
 // The part of a line that hasn't been parsed yet. Only spaces separate words, so a tab spoils one.
 type Words { rest: [u8] }
 
-fn Words.is_empty(self) -> Bool { @rest.trim_start_chars(" ").is_empty() }
+spec fn Words.remaining(self) -> [List<u8>] { words_of(@rest) }
+
+fn Words.is_empty(self) -> Bool {
+  claim result == (@remaining().size == 0)
+
+  proof split_first_word(@rest)
+  @rest.trim_start_chars(" ").is_empty()
+}
 
 fn Words.next(edit self, field: Field) -> [u8] {
+  claim match (old self).remaining().first() {
+    some(word) => succeeds and result == word and @remaining() == (old self).remaining()[1..]
+    none => fails error and error == ParseError.missing(field)
+  }
+
+  proof split_first_word(@rest)
   (word, rest) = @rest.trim_start_chars(" ").cut(' ')
   if word.is_empty() { fail ParseError.missing(field) }
   @rest = rest else []
@@ -58,11 +78,25 @@ fn Words.next(edit self, field: Field) -> [u8] {
 }
 
 fn Words.name(edit self, field: Field) -> Name {
+  claim match (old self).remaining().first() {
+    some(word) if is_name(word) =>
+      succeeds and result.bytes == word and @remaining() == (old self).remaining()[1..]
+    some(_) => fails error and error == ParseError.invalid(field)
+    none => fails error and error == ParseError.missing(field)
+  }
+
   text = @next(field).utf8() else fail ParseError.invalid(field)
   Name.of(text) else fail ParseError.invalid(field)
 }
 
 fn Words.number(edit self, field: Field) -> Int {
+  claim match (old self).remaining().first() {
+    some(word) if word.parse_digits(10) is some(value) =>
+      succeeds and result == value and @remaining() == (old self).remaining()[1..]
+    some(_) => fails error and error == ParseError.invalid(field)
+    none => fails error and error == ParseError.missing(field)
+  }
+
   digits = @next(field).parse_digits(10) else fail ParseError.invalid(field)
   Int.of(digits) else fail ParseError.invalid(field)
 }
@@ -86,4 +120,15 @@ fn Words.totals(edit self) -> Totals {
 
 fn Words.timeout(edit self) -> Duration {
   if @is_empty() { forever } else { Duration.from_seconds(@number(:seconds)) }
+}
+
+// Taking words off the front, one at a time, gives the same ones as splitting the whole line.
+proof fn split_first_word(line: [u8]) {
+  decreases line.size
+
+  spec trimmed = line.trim_start_chars(" ")
+  spec parts = trimmed.cut(' ')
+  claim words_of(line) == if trimmed.size == 0 { [] } else { [parts.0] + words_of(parts.1 else []) }
+
+  if line.first() == ' ' { split_first_word(line[1..]) }
 }

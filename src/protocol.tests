@@ -31,6 +31,12 @@ expect parse("PARTITION orders 1 0 250 more") fails :invalid(:end)
 expect parse("COMPLETE orders 1 1000001 600") fails :invalid(:partitions)
 expect parse("CONSUMER ann") fails :missing(:seen)
 expect parse("CLAIM soon") fails :invalid(:seconds)
+expect parse(concat(["STATUS ", [u8(0xff)], " 1"])) fails :invalid(:batch)
+expect parse("STATUS orders 1000000001") fails :invalid(:version)
+
+// Of several faults, the leftmost is named.
+expect parse("PARTITION orders 0 x") fails :invalid(:version)
+expect parse("COMPLETE orders 1 1000001 x more") fails :invalid(:partitions)
 
 // A good line for each command, and the field that each of its words is.
 const samples: List<(Text, List<Field>)> = [
