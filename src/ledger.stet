@@ -86,6 +86,11 @@ pub spec fn Ledger.oldest_ready(self) -> VersionId? {
   @releases.first_where(id => is_ready(@versions, @claimants, id))
 }
 
+// What a producer declared of that version, if it's been released.
+pub spec fn Ledger.released_totals(self, id: VersionId) -> Totals? {
+  if @versions.get(id) is some(version) and version.is_released { version.declared } else { none }
+}
+
 pub table Refusal | reason: Str {
   unknown         | "there's no such version"
   released        | "a released version can't change"
@@ -123,6 +128,15 @@ pub spec fn Ledger.describes(self, status: Status, id: VersionId) -> Bool {
     and status.rows == version.partitions.values().sum()
     and status.declared == version.declared
     and status.claimant == @claimants.get(id)
+}
+
+// A feed has a BATCH only for a version that's released.
+pub proof fn Ledger.tells_of_releases(self, consumer: Name) {
+  claim every message in @feeds.of(consumer) {
+    if message is :batch(id) { @released_totals(id) is not none }
+  }
+
+  prove every message in @feeds.of(consumer) { @feeds.times_told(consumer, message) > 0 }
 }
 
 pub fn Ledger.new() -> Ledger { Ledger {} }

@@ -64,15 +64,32 @@ fn answer(edit ledger: Ledger, request: Request) -> Reply {
       if has_claimed { announce_feed(ledger, consumer) }
       :claimed(has_claimed)
     }
-    :read_feed(consumer, from, to) => {
-      var text = ""
-      for at in from..to {
-        text.add(replies.message(ledger, at + 1, ledger.feeds.of(consumer)[at]))
-      }
-
-      :lines(text)
-    }
+    :read_feed(consumer, from, to) => :lines(page(ledger, consumer, from, to))
   }
+}
+
+// Each message in that range of the feed, once and in order, and numbered by its place there.
+spec fn lines_of(ledger: Ledger, consumer: Name, from: Int, to: Int) -> [u8] {
+  require 0 <= from <= to <= ledger.feeds.of(consumer).size
+
+  feed = ledger.feeds.of(consumer)
+  range_list(from, to).flat_map(at => replies.line_for(ledger, at + 1, feed[at]))
+}
+
+fn page(ledger: Ledger, consumer: Name, from: Int, to: Int) -> Text {
+  require 0 <= from <= to <= ledger.feeds.of(consumer).size
+  claim never panics
+  claim result.bytes == lines_of(ledger, consumer, from, to)
+
+  proof ledger.tells_of_releases(consumer)
+  var text = ""
+  for at in from..to {
+    invariant text.bytes == lines_of(ledger, consumer, from, at)
+
+    text.add(replies.message(ledger, at + 1, ledger.feeds.of(consumer)[at]))
+  }
+
+  text
 }
 
 fn apply(edit ledger: Ledger, id: VersionId, action: Action) -> Text fails Refusal {

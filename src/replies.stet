@@ -13,7 +13,22 @@ pub fn status(of: Status) -> Text {
   "OK {of.stage.name} partitions={partitions} rows={rows}{claimant}\n"
 }
 
+// A message as README.md gives it. A BATCH has the counts that the producer declared.
+pub spec fn line_for(ledger: Ledger, number: Int, told: Message) -> [u8] {
+  match told {
+    :batch(id) => {
+      totals = ledger.released_totals(id) else return []
+      "BATCH {number} {id.batch} {id.number} partitions={totals.partitions} rows={totals.rows}\n"
+    }
+    :superseded(id) => "SUPERSEDED {number} {id.batch} {id.number} by={id.number + 1}\n"
+  }
+}
+
 pub fn message(ledger: Ledger, number: Int, told: Message) -> Text {
+  proved require if told is :batch(id) { ledger.released_totals(id) is not none }
+  claim never panics
+  claim result.bytes == line_for(ledger, number, told)
+
   match told {
     :batch(id) => {
       size = ledger.status(id) catch _ { panic("a feed names only versions that exist") }
