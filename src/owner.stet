@@ -49,15 +49,48 @@ fn call(take request: Request) -> Reply {
 // Serves requests until it's canceled.
 pub fn run() {
   var ledger = Ledger()
-  mailbox.serve(Requests, request => {
-    reply = answer(edit ledger, request)
-    Board.set_has_ready(ledger.next_ready() is not none)
-    reply
-  })
+  mailbox.serve(Requests, request => answer(edit ledger, request))
 }
 
 fn answer(edit ledger: Ledger, request: Request) -> Reply {
-  match request {
+  require if request is :read_feed(consumer, from, to) {
+    0 <= from <= to <= ledger.feeds.of(consumer).size
+  }
+
+  claim never panics  // A panic here would end the server, and lose the ledger.
+
+  // Nothing that was posted is lost, so no request can undo a claim or a notice.
+  claim every consumer: Name {
+    (old ledger).feeds.of(consumer).is_prefix_of(ledger.feeds.of(consumer))
+  }
+
+  // The board hears of each feed that grows, which wakes its consumer, and hears only true sizes.
+  claim every consumer: Name {
+    if ledger.feeds.of(consumer).size > (old ledger).feeds.of(consumer).size {
+      any Board.set_feed_size(told, _) returned _ { told == consumer }
+    }
+  }
+
+  claim every Board.set_feed_size(consumer, size) returned _ {
+    size == ledger.feeds.of(consumer).size
+  }
+
+  // It also hears whether there's a version for the consumer at the front of the line.
+  claim last Board.set_has_ready(has_ready) returned _
+    and has_ready == (ledger.oldest_ready() is not none)
+
+  claim match request {
+    :act(_, _) => result is :lines(_)
+    :claim_next(consumer) => match (old ledger).oldest_ready() {
+      some(id) => result == :claimed(true)
+        and ledger.feeds.of(consumer) == (old ledger).feeds.of(consumer) + [:batch(id)]
+      none => result == :claimed(false)
+    }
+    :read_feed(consumer, from, to) =>
+      result is :lines(text) and text.bytes == lines_of(old ledger, consumer, from, to)
+  }
+
+  reply: Reply = match request {
     :act(id, action) => :lines(apply(edit ledger, id, action) catch why { replies.refusal(why) })
     :claim_next(consumer) => {
       has_claimed = ledger.claim_next(consumer) is not none
@@ -66,6 +99,9 @@ fn answer(edit ledger: Ledger, request: Request) -> Reply {
     }
     :read_feed(consumer, from, to) => :lines(page(ledger, consumer, from, to))
   }
+
+  Board.set_has_ready(ledger.next_ready() is not none)
+  reply
 }
 
 // Each message in that range of the feed, once and in order, and numbered by its place there.
@@ -77,7 +113,7 @@ spec fn lines_of(ledger: Ledger, consumer: Name, from: Int, to: Int) -> [u8] {
 }
 
 fn page(ledger: Ledger, consumer: Name, from: Int, to: Int) -> Text {
-  require 0 <= from <= to <= ledger.feeds.of(consumer).size
+  proved require 0 <= from <= to <= ledger.feeds.of(consumer).size
   claim never panics
   claim result.bytes == lines_of(ledger, consumer, from, to)
 
@@ -93,6 +129,8 @@ fn page(ledger: Ledger, consumer: Name, from: Int, to: Int) -> Text {
 }
 
 fn apply(edit ledger: Ledger, id: VersionId, action: Action) -> Text fails Refusal {
+  claim if fails or action is :status { identical(ledger, old ledger) }
+
   if action is not :status and not has_room(ledger) { fail Refusal.full }
 
   match action {
