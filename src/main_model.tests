@@ -1,0 +1,161 @@
+// Runs generated steps on the real server and on a plain model of README.md, and compares every
+// line that each client hears.
+import server/scenarios { close, write_bytes }
+import ./main
+
+with scenarios
+
+type Few = Int where 0 <= it <= 2
+
+type Step =
+  | release(batch: Few)
+  | correct(batch: Few)
+  | wait_in_line(consumer: Few)
+  | poll(consumer: Few)
+  | connect(consumer: Few, lost: Few)  // It has lost that many of its latest messages.
+  | disconnect(consumer: Few)
+
+type Steps = List<Step> where 20 <= it.size <= 40
+
+// Sends the text, and returns the lines that come at once. Nothing here should have to wait.
+fn exchange(connection: Str, text: Str) -> List<Text> {
+  write_bytes(connection, text, 10ms).bytes().utf8_lossy().lines().map(line => copy line)
+}
+
+data Consumer {
+  feed: List<Text> = [],
+  connection: Text? = none,
+  heard: Int = 0,
+  due: List<Text> = [],  // The lines that its connection should get next.
+}
+
+data Release { batch: Int, version: Int, claimant: Int? = none }
+
+data Model {
+  consumers: List<Consumer> = List.filled(3, Consumer {}),
+  versions: List<Int> = [1, 1, 1],  // Each batch's latest.
+  releases: List<Release> = [],     // Oldest first.
+  line: List<Int> = [],
+  connections: Int = 0,
+}
+
+// Each version has its own number of rows, and the first has none.
+fn rows_in(batch: Int, version: Int) -> Int { (version - 1) * 10 + batch }
+
+fn Model.latest_release(self, batch: Int) -> Release? {
+  @releases.first_where(release => release.batch == batch and release.version == @versions[batch])
+}
+
+fn Model.post(edit self, to: Int, kind: Str, details: Str) {
+  edit consumer = @consumers[to]
+  message = "{kind} {consumer.feed.size + 1} {details}"
+  consumer.feed.push(message)
+  if consumer.connection is not none { consumer.due.push(message) }
+}
+
+// Gives the oldest versions to the consumers who have waited longest.
+fn Model.serve_line(edit self) {
+  for at in 0..@releases.size {
+    Release { batch, version, claimant } = @releases[at]
+    if claimant is not none or version < @versions[batch] { continue }
+    if @line.is_empty() { return }
+    first = @line.remove(0)
+    @releases[at].claimant = first
+    @post(first, "BATCH", "b{batch} {version} partitions=1 rows={rows_in(batch, version)}")
+    @consumers[first].due.push("OK claimed")
+  }
+}
+
+fn Model.release(edit self, batch: Int) {
+  version = @versions[batch]
+  rows = rows_in(batch, version)
+  counts = "partitions=1/1 rows={rows}/{rows}"
+  reply = match @latest_release(batch)?.claimant {
+    some(claimant) => "OK claimed {counts} claimant=c{claimant}"
+    none => "OK released {counts}"
+  }
+
+  id = "b{batch} {version}"
+  expect exchange("job", "PARTITION {id} 0 {rows}\nCOMPLETE {id} 1 {rows}\n").last() == reply
+  if @latest_release(batch) is none { @releases.push(Release { batch, version }) }
+  @serve_line()
+}
+
+fn Model.correct(edit self, batch: Int) {
+  version = @versions[batch]
+  [reply] = exchange("job", "CORRECT b{batch} {version}\n") else panic("a command has one reply")
+  release = @latest_release(batch) else {
+    expect reply.starts_with(if version == 1 { "ERR unknown (" } else { "ERR unreleased (" })
+    return
+  }
+
+  expect reply == "OK version={version + 1}"
+  @versions[batch] += 1
+  if release.claimant is some(claimant) {
+    @post(claimant, "SUPERSEDED", "b{batch} {version} by={version + 1}")
+  }
+}
+
+// Sends the text on the consumer's connection, which then has to hear just what's due.
+fn Model.hear(edit self, who: Int, text: Str = "") {
+  edit consumer = @consumers[who]
+  connection = consumer.connection else return
+  expect exchange(connection, text) == consumer.due
+  consumer.due.clear()
+  consumer.heard = consumer.feed.size
+}
+
+fn Model.claim_next(edit self, who: Int, will_wait: Bool) {
+  if @consumers[who].connection is none { @connect(who, 0) }
+  if @line.has(who) { return }
+  @line.push(who)
+  @serve_line()
+  if not will_wait and @line.has(who) {
+    @line.retain(other => other != who)
+    @consumers[who].due.push("OK none")
+  }
+
+  @hear(who, if will_wait { "CLAIM\n" } else { "CLAIM 0\n" })
+}
+
+fn Model.connect(edit self, who: Int, lost: Int) {
+  @connections += 1
+  @line.retain(other => other != who)
+  edit consumer = @consumers[who]
+  replaced = replace(edit consumer.connection, "connection {@connections}")
+  seen = max(consumer.heard - lost, 0)
+  consumer.due.push("OK unseen={consumer.feed.size - seen}")
+  consumer.due.extend(consumer.feed[seen..])
+  @hear(who, "CONSUMER c{who} {seen}\n")
+
+  if replaced is some(connection) {
+    expect exchange(connection, "") == ["BYE replaced"]
+    close(connection)
+  }
+}
+
+fn Model.disconnect(edit self, who: Int) {
+  if @consumers[who].connection.take() is some(connection) { close(connection) }
+  @line.retain(other => other != who)
+}
+
+test "every client hears what a plain model says" (steps: Steps) {
+  scenarios.run(main.main, settings: ["--listen", "127.0.0.1:8090"], () => {
+    var model = Model {}
+    for step in steps {
+      match step {
+        :release(batch) => model.release(batch)
+        :correct(batch) => model.correct(batch)
+        :wait_in_line(who) => model.claim_next(who, will_wait: true)
+        :poll(who) => model.claim_next(who, will_wait: false)
+        :connect(who, lost) => model.connect(who, lost)
+        :disconnect(who) => model.disconnect(who)
+      }
+
+      for who in 0..3 { model.hear(who) }
+    }
+
+    // Whoever was away catches up.
+    for who in 0..3 { model.connect(who, 0) }
+  })
+}
