@@ -133,6 +133,32 @@ test "a consumer's new connection replaces its old one" {
   })
 }
 
+test "a CONSUMER that's refused doesn't replace anyone" {
+  with_server(() => {
+    for consumer in ["ann", "bo"] { join(consumer) }
+    expect send("ann", "CLAIM") == []
+    expect send("new", "CONSUMER ann 1")
+      == ["ERR ahead (that consumer hasn't had so many messages)"]
+    expect send("bo", "CONSUMER ann 0") == ["ERR joined (this connection already has a consumer)"]
+
+    release("orders")
+    expect receive("ann") == ["BATCH 1 orders 1 partitions=1 rows=5", "OK claimed"]
+  })
+}
+
+test "commands that follow a CLAIM run once its wait is over" {
+  with_server(() => {
+    expect send("ann", "CONSUMER ann 0\nCLAIM\nCORRECT orders 1") == ["OK unseen=0"]
+    release("orders")
+    expect receive("ann") == [
+      "BATCH 1 orders 1 partitions=1 rows=5",
+      "OK claimed",
+      "OK version=2",
+      "SUPERSEDED 2 orders 1 by=2",
+    ]
+  })
+}
+
 // ## Corrections
 
 // Ann joins, and claims version 1 of orders.
@@ -184,28 +210,48 @@ test "a notice waits for a consumer that's away" {
   })
 }
 
-// Ann waits at the front of the queue, and stops reading while 100 KB of notices fall due. Returns
-// the batches' names.
-fn stall_ann() -> List<Text> {
+// Ann joins, and claims enough batches for 100 KB of notices. Returns their names.
+fn claim_many() -> List<Text> {
   names = List.filled_by(700, number => number.zero_pad(128))
-  for consumer in ["ann", "bo"] { join(consumer) }
+  join("ann")
   for some_names in names.chunks(100) {
     _ = send("ann", some_names.map(name => "COMPLETE {name} 1 0 0\nCLAIM").join("\n"))
   }
 
+  names
+}
+
+// Ann waits at the front of the queue, and stops reading while those notices fall due.
+fn stall_ann() -> List<Text> {
+  names = claim_many()
+  join("bo")
   for consumer in ["ann", "bo"] { expect send(consumer, "CLAIM") == [] }
   _ = send("job", names.map(name => "CORRECT {name} 1").join("\n"))
   names
 }
 
+fn notices_for(names: [Text]) -> List<Text> {
+  List.filled_by(700, at => "SUPERSEDED {701 + at} {names[at]} 1 by=2")
+}
+
+// Checks that the connection ends partway through those lines, with nothing repeated or out of
+// place.
+fn check_cut_off(connection: Str, lines: [Text]) {
+  reply = write_bytes(connection, "", 1s)
+  whole = lines.join("\n")
+  expect reply.is_closed()
+  expect reply.bytes().size < whole.size and whole.bytes.starts_with(reply.bytes())
+}
+
 test "a waiting consumer that reads slowly holds up nobody, and misses nothing" {
   with_server(() => {
     names = stall_ann()
+    wait(each(0s, 28s))
     _ = send("job", "COMPLETE a 1 0 0\nCOMPLETE b 1 0 0")
     expect receive("bo") == ["BATCH 1 b 1 partitions=0 rows=0", "OK claimed"]
 
-    notices = List.filled_by(700, at => "SUPERSEDED {701 + at} {names[at]} 1 by=2")
-    expect receive("ann") == notices + ["BATCH 1401 a 1 partitions=0 rows=0", "OK claimed"]
+    expect receive("ann")
+      == notices_for(names) + ["BATCH 1401 a 1 partitions=0 rows=0", "OK claimed"]
   })
 }
 
@@ -215,6 +261,7 @@ test "a waiting consumer that stops reading is dropped, and can resume" {
     wait(31s)
     _ = send("job", "COMPLETE a 1 0 0")
     expect receive("bo") == ["BATCH 1 a 1 partitions=0 rows=0", "OK claimed"]
+    check_cut_off("ann", notices_for(names))
     expect send("new", "CONSUMER ann 1399")
       == ["OK unseen=1", "SUPERSEDED 1400 {names[699]} 1 by=2"]
   })
@@ -229,7 +276,55 @@ test "a stalled connection that has been replaced claims nothing more" {
   })
 }
 
+test "a stalled connection that has been replaced doesn't get its successor's messages" {
+  with_server(() => {
+    names = stall_ann()
+    _ = send("job", "COMPLETE a 1 0 0")
+    expect send("new", "CONSUMER ann 1401") == ["OK unseen=0"]
+    _ = send("job", "CORRECT a 1")
+    expect receive("new") == ["SUPERSEDED 1402 a 1 by=2"]
+
+    // It finishes the page that it was writing, and no more.
+    heard = receive("ann")
+    expect heard.size < 700
+    expect heard == notices_for(names)[..heard.size - 1] + ["BYE replaced"]
+  })
+}
+
+test "a consumer that stops reading outside a CLAIM is dropped after a minute" {
+  with_server(() => {
+    names = claim_many()
+    _ = send("job", names.map(name => "CORRECT {name} 1").join("\n"))
+    if each(false, true) {
+      wait(58s)
+      expect receive("ann") == notices_for(names)
+    } else {
+      wait(62s)
+      check_cut_off("ann", notices_for(names))
+    }
+  })
+}
+
 // ## Connections
+
+test "a line may have 1,024 bytes, and no more" {
+  with_server(() => {
+    ending = each("\n", "\r\n")
+    line = "COMPLETE orders 1 0 0"
+    expect exchange("job", line.pad_end(1024) + ending) == ["OK released partitions=0/0 rows=0/0"]
+    expect exchange("job", line.pad_end(1025) + ending)
+      == ["ERR invalid line (expected at most 1024 bytes)"]
+  })
+}
+
+test "a consumer that stops partway through a line is disconnected" {
+  with_server(() => {
+    join("ann")
+    expect exchange("ann", "CLA") == []
+    wait(61s)
+    expect write_bytes("ann", "", 1s).is_closed()
+  })
+}
 
 test "a line that's cut off by a disconnect isn't run" {
   with_server(() => {
