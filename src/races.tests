@@ -34,6 +34,7 @@ fn producer(name: Str, delay: Int, line: fn(Str) -> Text) -> Client {
 data Log {
   messages: Map<Text, List<Text>> = Map(),  // Each consumer's, without their numbers.
   dropped: Set<Text> = Set(),               // The lines that the flaky consumer has lost once.
+  claims: Map<Text, Int> = Map(),           // How often each has heard "OK claimed".
   correctors: Map<Text, Size> = Map(),      // Which batch each has reached.
   corrected: List<Text> = [],
 }
@@ -65,7 +66,14 @@ fn Log.hear(edit self, event: PeerEvent, edit received: List<u8>) -> List<Step> 
 
 fn Log.consume(edit self, consumer: Str, line: Str) -> List<Step> {
   match line.words().list() {
-    ["OK", "claimed"] => [test_peers.send(1, "CLAIM\n")]
+    ["OK", "claimed"] => {
+      // Each has its own BATCH, even if a correction took away the version that woke the consumer.
+      // The flaky consumer gets its BATCH on a later connection, and so hears no "OK claimed".
+      @claims.increment(consumer)
+      handed = (@messages.get(consumer) else []).count(message => message.starts_with("BATCH"))
+      if consumer != "flaky" { expect @claims.get(consumer) == handed }
+      [test_peers.send(1, "CLAIM\n")]
+    }
     ["OK", unseen] if unseen.starts_with("unseen=") => []
     [kind, number, batch, version, ..] if kind is "BATCH" | "SUPERSEDED" => {
       edit messages = @messages.get_or_insert(consumer, [])
@@ -176,4 +184,36 @@ test "a correction that beats every claim sends no notice" {
   log = race([0, 0, 0, 100, 0, 0])
   check_rules(log)
   expect batches.any(batch => log.who_heard("BATCH {batch} 1").is_empty())
+}
+
+// Every consumer is woken at about the same time, so only the queue keeps them in order.
+test "a burst of releases goes to consumers in the order that they asked" {
+  burst = batches.map(batch => "COMPLETE {batch} 1 0 0\n").join("")
+  var clients = [
+    Client { name: "job", steps: [dial(4 * start_ms), test_peers.send(0, burst)] },
+  ].map(client => client)
+  for at, name in consumers {
+    asks = test_peers.send(0, "CONSUMER {name} 0\nCLAIM\n")
+    clients.push(Client { name, steps: [dial((1 + at) * start_ms), asks] })
+  }
+
+  var heard = Map<Text, Text>()
+  _ = simulate(
+    only: [],
+    () => with_peers(
+      5s,
+      [],
+      clients,
+      (event, received) => {
+        heard[event.peer] = received.utf8_lossy()
+        []
+      },
+      () => main.main(),
+    ),
+  )
+
+  for at, name in consumers {
+    expect heard.get(name)
+      == "OK unseen=0\nBATCH 1 {batches[at]} 1 partitions=0 rows=0\nOK claimed\n"
+  }
 }
