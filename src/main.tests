@@ -267,6 +267,17 @@ test "a waiting consumer that stops reading is dropped, and can resume" {
   })
 }
 
+test "a consumer that claims while stalled, and is then dropped, gets its batch when it resumes" {
+  with_server(() => {
+    names = stall_ann()
+    _ = send("job", "COMPLETE a 1 0 0")
+    wait(31s)
+    check_cut_off("ann", notices_for(names))
+    expect receive("bo") == []
+    expect send("new", "CONSUMER ann 1400") == ["OK unseen=1", "BATCH 1401 a 1 partitions=0 rows=0"]
+  })
+}
+
 test "a stalled connection that has been replaced claims nothing more" {
   with_server(() => {
     _ = stall_ann()
@@ -279,10 +290,15 @@ test "a stalled connection that has been replaced claims nothing more" {
 test "a stalled connection that has been replaced doesn't get its successor's messages" {
   with_server(() => {
     names = stall_ann()
-    _ = send("job", "COMPLETE a 1 0 0")
-    expect send("new", "CONSUMER ann 1401") == ["OK unseen=0"]
-    _ = send("job", "CORRECT a 1")
-    expect receive("new") == ["SUPERSEDED 1402 a 1 by=2"]
+    if each(false, true) {
+      expect send("new", "CONSUMER ann 1399")
+        == ["OK unseen=1", "SUPERSEDED 1400 {names[699]} 1 by=2"]
+    } else {
+      _ = send("job", "COMPLETE a 1 0 0")
+      expect send("new", "CONSUMER ann 1401") == ["OK unseen=0"]
+      _ = send("job", "CORRECT a 1")
+      expect receive("new") == ["SUPERSEDED 1402 a 1 by=2"]
+    }
 
     // It finishes the page that it was writing, and no more.
     heard = receive("ann")
