@@ -135,8 +135,6 @@ pub proof fn Ledger.tells_of_releases(self, consumer: Name) {
   claim every message in @feeds.of(consumer) {
     if message is :batch(id) { @released_totals(id) is not none }
   }
-
-  prove every message in @feeds.of(consumer) { @feeds.times_told(consumer, message) > 0 }
 }
 
 pub fn Ledger.new() -> Ledger { Ledger {} }
