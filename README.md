@@ -63,17 +63,32 @@ When the server closes a connection, it may first send `BYE idle`, `BYE replaced
 ## What's proved
 These hold for the ledger (src/ledger.stet, version.stet and feeds.stet), whatever it's asked and in any order:
 - A version is released exactly when it has every declared partition and no others, and their rows add up to the declared total.
-- A claim gets a version that's released, unclaimed and not superseded, and gets nothing only if there's no such version.
+- A declaration is recorded as given, and changes nothing else. The ledger refuses one only if it would change a released version, or there's no such version. A PARTITION or a COMPLETE can create version 1, and only a correction creates a later one.
+- A claim gets one version: the earliest released of those that are neither claimed nor superseded. It gets nothing only if there's none, and it changes no partitions or totals.
 - A version has at most one claimant, who never changes. That consumer's messages have one BATCH for it, and nobody else's have any.
-- A released version's partitions and totals never change. A correction creates the next version, empty.
-- The messages of a superseded version's claimant have exactly one notice of it, and there are no other notices.
-- Neither the ledger nor the parser can panic, short of running out of memory. So a line gives either one command whose values are in range, or an error that names a field.
+- A released version's partitions and totals never change. It can be corrected once, unless it's version 1,000,000,000. That creates the next version, empty, and changes no other's partitions or totals.
+- The messages of a superseded version's claimant have exactly one notice of it, and there are no other notices. A message is never removed or renumbered.
+- A status has the version's true stage, counts and claimant.
+
+These hold for each request that reaches the task that owns the ledger (src/owner.stet):
+- A STATUS or a refused command leaves the ledger as it was.
+- It posts the true number of messages for each consumer who has a new one, and whether any version is ready to claim.
+- Asked for a range of a consumer's messages, it gives each one once, in order, with the number and text that are shown above. A BATCH has the declared counts.
+
+And for the parser (src/protocol.stet, against the rules in grammar.stet):
+- A line that spells a command gives that command, with those values. Any other line gives an error that names its first field at fault, and whether that's missing or invalid.
+
+None of the three can panic, short of running out of memory, with one exception. That a connection asks only for messages that exist is checked at run time, and a failure there would end the server.
 
 ## What's only tested
-- That the parser reads the right values, and that the field it names is the one at fault.
-- Getting commands to the ledger and messages to consumers, once each, through races, lost connections and slow readers.
-- The order: the oldest version goes first, to the consumer who has waited longest.
-- The text of replies, shutdown, a batch of a million partitions, and that a full ledger can still be emptied.
+The proofs stop at those three parts. Nothing is proved of the connections (src/talk.stet, session.stet and board.stet). So these are only tested:
+- Splitting input into lines, the limit on their size, and passing each command to the right call of the ledger.
+- Waking consumers and getting their messages to them, once each, through races, lost or replaced connections and slow readers.
+- That the consumer who has waited longest is served first.
+- The text of `OK` and `ERR` replies, timeouts, shutdown and a batch of a million partitions.
+- When the ledger is full, and that it can then still be emptied.
+
+src/main_model.tests compares what clients hear with a plain model, and races.tests runs producers and consumers at the same time.
 
 ## The code
 src/talk.stet handles a connection, with protocol.stet to parse its lines and replies.stet to word the answers. It passes commands to the one task in owner.stet, which holds the ledger. That task posts its news in board.stet, which wakes the consumers' connections in session.stet.
