@@ -100,6 +100,11 @@ fn answer(edit ledger: Ledger, request: Request) -> Reply {
     :read_feed(consumer, from, to) => :lines(page(ledger, consumer, from, to))
   }
 
+  // The proof is much quicker in two parts, before and after the queue is trimmed.
+  prove every consumer: Name {
+    (old ledger).feeds.of(consumer).is_prefix_of(ledger.feeds.of(consumer))
+  }
+
   Board.set_has_ready(ledger.next_ready() is not none)
   reply
 }
@@ -130,6 +135,9 @@ fn page(ledger: Ledger, consumer: Name, from: Int, to: Int) -> Text {
 
 fn apply(edit ledger: Ledger, id: VersionId, action: Action) -> Text fails Refusal {
   claim if fails or action is :status { identical(ledger, old ledger) }
+  claim every consumer: Name {
+    (old ledger).feeds.of(consumer).is_prefix_of(ledger.feeds.of(consumer))
+  }
 
   if action is not :status and not has_room(ledger) { fail Refusal.full }
 
