@@ -1,5 +1,5 @@
 // Runs the built server at its largest sizes: a million partitions, each with the most rows that
-// their total allows, and then a crowd of waiting consumers.
+// their total allows, as many that are misnumbered and sent twice, and a crowd of consumers.
 import ./harness { Client }
 
 const partitions = 1_000_000
@@ -21,6 +21,33 @@ fn largest_batch() {
   producer.hears("OK released partitions={partitions}/{partitions} rows={total}/{total}")
   producer.hears("OK unseen=0")
   producer.hears("BATCH 1 big 1 partitions={partitions} rows={total}")
+}
+
+// Sends partitions that are numbered from 1 by mistake, within the time limit.
+fn send_misnumbered(edit producer: Client, count: Int, stage: Str, limit: Duration) {
+  start = Clock.monotonic()
+  for first in 1..=count by lines_per_write {
+    producer.send(List.filled_by(lines_per_write, at => "PARTITION shifted 1 {first + at} 1"))
+    for _ in 0..lines_per_write {
+      if not producer.receive().starts_with("OK {stage} ") { panic("the batch isn't {stage}") }
+    }
+
+    if Clock.monotonic() - start > limit { panic("only {first} partitions went in {limit}") }
+  }
+}
+
+// Both counts match, so only the numbers hold this batch back. Running its jobs again should take
+// about as long as the first time.
+fn rerun_of_a_mismatch() {
+  count = partitions - lines_per_write
+  var producer = harness.connect()
+  start = Clock.monotonic()
+  send_misnumbered(edit producer, count, "open", forever)
+  first_time = Clock.monotonic() - start
+
+  producer.send(["COMPLETE shifted 1 {count} {count}"])
+  producer.hears("OK mismatch partitions={count}/{count} rows={count}/{count}")
+  send_misnumbered(edit producer, count, "mismatch", first_time * 20)
 }
 
 fn crowd() {
@@ -50,6 +77,7 @@ fn crowd() {
 fn main() {
   harness.with_server("256M", () => {
     largest_batch()
+    rerun_of_a_mismatch()
     crowd()
   })
 }
