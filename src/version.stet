@@ -1,6 +1,7 @@
 // One version of a batch: what producers have declared about it, and whether that releases it.
 must not panic
 
+import cost
 import ./fields { Partition, PartitionCount, Rows }
 
 // What a producer says that the whole version holds. Its partitions are numbered from 0.
@@ -63,6 +64,7 @@ pub fn Version.agrees_with(self, declaration: Declaration) -> Bool {
 pub fn Version.declare(edit self, declaration: Declaration) {
   proved require not @is_released
   claim @records(old self, declaration)
+  claim cost.steps() <= 100  // However many partitions there are.
 
   proof sum_bounds(@partitions.values(), rows => rows, 0, Int.max_value())
 
