@@ -43,6 +43,10 @@ expect stages([:partition(0, 9), complete(1, 10), complete(1, 9)]) == [:open, :m
 expect stages([:partition(7, 3), :partition(0, 10), complete(1, 10), :retract(6), :retract(7)])
   == [:open, :open, :mismatch, :mismatch, :released]
 
+// Partitions that were numbered from 1 are mended in the same way.
+expect stages([:partition(1, 5), :partition(2, 5), complete(2, 10), :partition(0, 5), :retract(2)])
+  == [:open, :open, :mismatch, :mismatch, :released]
+
 expect stages([:retract(0)]) fails :unknown
 expect Ledger().status(orders) fails :unknown
 

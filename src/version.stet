@@ -2,7 +2,7 @@
 must not panic
 
 import cost
-import ./fields { Partition, PartitionCount, Rows }
+import ./fields { max_partitions, Partition, PartitionCount, Rows }
 
 // What a producer says that the whole version holds. Its partitions are numbered from 0.
 pub data Totals { partitions: PartitionCount, rows: Rows }
@@ -12,10 +12,12 @@ pub type Declaration = partition(Partition, Rows) | complete(Totals) | retract(P
 pub type Version {
   pub readonly partitions: Map<Partition, Rows> = Map(),
   pub readonly arrived_rows: i128 = 0,
+  number_sum: Int = 0,  // The partitions' numbers, added up.
   pub readonly declared: Totals? = none,
   pub readonly is_released: Bool = false,
 }
   claim @arrived_rows == @partitions.values().sum()
+  claim @number_sum == @partitions.keys().sum()
 
   // A version is released exactly when its partitions are the declared ones, and their rows add up.
   claim @is_released == (@declared is some(totals) and adds_up(@partitions, totals))
@@ -67,20 +69,33 @@ pub fn Version.declare(edit self, declaration: Declaration) {
   claim cost.steps() <= 100  // However many partitions there are.
 
   proof sum_bounds(@partitions.values(), rows => rows, 0, Int.max_value())
+  proof sum_bounds(@partitions.keys(), number => number, 0, max_partitions)
+  proof pigeonhole_in_range(@partitions.keys(), number => number, 0, max_partitions)
 
   match declaration {
     :partition(number, rows) => {
+      if not @partitions.has(number) { @number_sum += number }
       @arrived_rows += i128(rows) - (@partitions.get(number) else 0)
       @partitions[number] = rows
     }
     :complete(totals) => @declared = totals
-    :retract(number) => @arrived_rows -= (@partitions.swap_remove(number) else 0)
+    :retract(number) => if @partitions.swap_remove(number) is some(rows) {
+      @number_sum -= number
+      @arrived_rows -= rows
+    }
   }
 
-  @is_released = @declared is some(totals) and matches(@partitions, @arrived_rows, totals)
+  @is_released =
+    @declared is some(totals) and matches(@partitions, @number_sum, @arrived_rows, totals)
 }
 
-fn matches(partitions: Map<Partition, Rows>, arrived_rows: i128, totals: Totals) -> Bool {
+fn matches(
+  partitions: Map<Partition, Rows>,
+  number_sum: Int,
+  arrived_rows: i128,
+  totals: Totals,
+) -> Bool {
+  proved require number_sum == partitions.keys().sum()
   proved require arrived_rows == partitions.values().sum()
   claim result == adds_up(partitions, totals)
 
@@ -98,8 +113,27 @@ fn matches(partitions: Map<Partition, Rows>, arrived_rows: i128, totals: Totals)
     pigeonhole(range_list(0, totals.partitions), number => number, numbers)
   }
 
-  // The two counts come first, so that the partitions are usually visited only once, at release.
-  partitions.size == totals.partitions
-    and arrived_rows == totals.rows
-    and partitions.all((number, _) => number < totals.partitions)
+  proof least_sum(numbers)
+
+  count = totals.partitions
+  partitions.size == count and arrived_rows == totals.rows and number_sum == count * (count - 1) / 2
+}
+
+// Of all sets of n partition numbers, 0 to n - 1 has the least sum, and no other ties with it. So
+// the sum shows whether a version has the right ones, without a look at each.
+proof fn least_sum(numbers: [Partition]) {
+  require numbers.all_distinct(number => number)
+  decreases numbers.size
+
+  spec count = numbers.size
+  claim 2 * numbers.sum() >= count * (count - 1)
+  claim (2 * numbers.sum() == count * (count - 1)) == every number in numbers { number < count }
+
+  if numbers.find_max_by(number => number) is some(at) {
+    pigeonhole_in_range(numbers, number => number, 0, numbers[at] + 1)
+    spec rest = numbers[..at] + numbers[at + 1..]
+    prove numbers.sum() == rest.sum() + numbers[at]
+    prove every number in rest { number < numbers[at] }
+    least_sum(rest)
+  }
 }
