@@ -398,3 +398,13 @@ test "a shutdown doesn't wait for an idle client or a waiting consumer" {
     expect receive("ann") == ["OK none", "BYE stopping"]
   })
 }
+
+test "a shutdown doesn't wait for a consumer that has stopped reading" {
+  with_server(() => {
+    _ = stall_ann()
+    since = checkpoint()
+    send_sigterm()
+    expect since.exit_codes() == [0]
+    expect checkpoint().at - since.at <= 4000
+  })
+}
