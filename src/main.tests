@@ -408,3 +408,40 @@ test "a shutdown doesn't wait for a consumer that has stopped reading" {
     expect checkpoint().at - since.at <= 4000
   })
 }
+
+// What else may happen once a consumer has stopped reading.
+type Event = nothing | release | takeover | half_a_line | hang_up
+
+test "a shutdown takes at most four seconds, whatever a client is in the middle of" {
+  with_server(() => {
+    names = claim_many()
+    _ = send("ann", each("STATUS a 1", "CLAIM", "CLAIM 1", "CLAIM 10"))
+    _ = send("job", names.map(name => "CORRECT {name} 1").join("\n"))
+    match each(Event.all) {
+      :nothing => {}
+      :release => release("orders")
+      :takeover => _ = send("new", "CONSUMER ann 1400")
+      :half_a_line => _ = exchange("job", "PARTITION orders")
+      :hang_up => close("ann")
+    }
+
+    wait(each(0s, 20s))
+    since = checkpoint()
+    send_sigterm()
+    expect since.exit_codes() == [0]
+    expect checkpoint().at - since.at <= 4000
+  })
+}
+
+test "a stalled consumer that reads on during a shutdown gets every line whole" {
+  with_server(() => {
+    names = stall_ann()
+    _ = tasks.all(
+      () => {
+        wait(1s)
+        expect receive("ann") == notices_for(names) + ["OK none", "BYE stopping"]
+      },
+      () => send_sigterm(),
+    )
+  })
+}
