@@ -10,6 +10,7 @@ import ./owner
 // A long backlog goes out in pages, so that it doesn't fill memory or hold up the owner.
 const page_size = 64
 const push_timeout = 30s
+const push_grace = 2s  // What's left of that once the server is stopping.
 
 pub unique type Session { consumer: Name, id: SessionId, sent: Int, has_failed_push: Bool = false }
   cleanup Board.leave(consumer, id)
@@ -124,7 +125,20 @@ fn Session.push_messages(edit self, socket: net.ConnId) {
 
 data Unsent {}
 
-// The end of the wait mustn't cancel this, or it could leave half a line on the socket.
+// The end of the wait mustn't cancel this, or it could leave half a line on the socket. Nor can a
+// shutdown then cancel it, so it has to watch for one itself.
 fn push(socket: net.ConnId, text: Str) {
-  if tasks.uncanceled(push_timeout, () => Net.write(socket, text)) is not :sent { fail Unsent {} }
+  outcome = tasks.uncanceled(
+    push_timeout,
+    () => tasks.cancel_when(() => Net.write(socket, text), wait_out_grace),
+  )
+  if outcome is not :sent { fail Unsent {} }
+}
+
+fn wait_out_grace() {
+  while not listener.is_draining() {
+    if tasks.sleep(500ms) is not :woke { return }
+  }
+
+  _ = tasks.sleep(push_grace)
 }
