@@ -1,11 +1,11 @@
 // Fills the ledger to its memory limit, and checks that every batch in it can still be claimed.
-// That takes the most memory with the longest names, and a new consumer for each batch.
-import ./harness
+import ./harness { Client }
 
 const full = "ERR full (the ledger has no room for it)"
 
 fn name(number: Int) -> Text { number.zero_pad(128) }
 
+// Claims take the most memory with the longest names, and a new consumer for each batch.
 fn fill_and_empty() {
   var producer = harness.connect(), released = 0
   loop {
@@ -33,4 +33,50 @@ fn fill_and_empty() {
   }
 }
 
-fn main() { harness.with_server("32M", fill_and_empty) }
+const ready_count = 900  // More than there's room for consumers, so each gets a batch.
+
+// Sends the lines, and returns whether the ledger took them all.
+fn fits(edit producer: Client, lines: [Text]) -> Bool {
+  producer.send(lines)
+  var has_fit = true
+  for _ in lines {
+    reply = producer.receive()
+    if reply == full { has_fit = false } else if not reply.starts_with("OK ") { panic("{reply}") }
+  }
+
+  has_fit
+}
+
+fn partitions(batch: Str, first: Int) -> List<Text> {
+  List.filled_by(512, at => "PARTITION {batch} 1 {first + at} 1")
+}
+
+// Consumers connect until the server says that it's busy. Each that it let in can then claim.
+fn crowd_at_a_full_ledger() {
+  var producer = harness.connect(), batch = 0
+  _ = fits(edit producer, List.filled_by(ready_count, number => "COMPLETE r{number} 1 0 0"))
+  while fits(edit producer, partitions("b{batch}", 0)) { batch += 1 }
+
+  var consumers = List<Client>()
+  loop {
+    var consumer = harness.connect()
+    consumer.send(["CONSUMER {name(consumers.size)} 0"])
+    match consumer.receive() {
+      "OK unseen=0" => consumers.push(consumer)
+      "BYE busy" => break
+      else => panic("a consumer was neither let in nor turned away")
+    }
+  }
+
+  if consumers.size < 250 { panic("only {consumers.size} consumers fit") }
+  for number, edit consumer in consumers {
+    consumer.send(["CLAIM"])
+    consumer.hears("BATCH 1 r{number} 1 partitions=0 rows=0")
+    consumer.hears("OK claimed")
+  }
+}
+
+fn main() {
+  harness.with_server("32M", fill_and_empty)
+  harness.with_server("32M", crowd_at_a_full_ledger)
+}
