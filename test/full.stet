@@ -33,7 +33,7 @@ fn fill_and_empty() {
   }
 }
 
-const ready_count = 900  // More than there's room for consumers, so each gets a batch.
+const ready_count = 100
 
 // Sends the lines, and returns whether the ledger took them all.
 fn fits(edit producer: Client, lines: [Text]) -> Bool {
@@ -51,12 +51,22 @@ fn partitions(batch: Str, first: Int) -> List<Text> {
   List.filled_by(512, at => "PARTITION {batch} 1 {first + at} 1")
 }
 
-// Consumers connect until the server says that it's busy. Each that it let in can then claim.
-fn crowd_at_a_full_ledger() {
-  var producer = harness.connect(), batch = 0
+// Adds a few ready batches, a large one, and then small ones until they reach `most` or the ledger
+// is full. Returns how many small ones went in.
+fn fill(edit producer: Client, large_size: Int, most: Int) -> Int {
   _ = fits(edit producer, List.filled_by(ready_count, number => "COMPLETE r{number} 1 0 0"))
-  while fits(edit producer, partitions("b{batch}", 0)) { batch += 1 }
+  for first in 0..large_size by 512 {
+    if not fits(edit producer, partitions("large", first)) { panic("only {first} partitions fit") }
+  }
 
+  var count = 0
+  while count < most and fits(edit producer, partitions("b{count}", 0)) { count += 1 }
+  count
+}
+
+// Consumers connect until the server says that it's busy. Each that it let in can then claim a
+// batch, or wait for one.
+fn crowd_in() {
   var consumers = List<Client>()
   loop {
     var consumer = harness.connect()
@@ -69,14 +79,35 @@ fn crowd_at_a_full_ledger() {
   }
 
   if consumers.size < 250 { panic("only {consumers.size} consumers fit") }
-  for number, edit consumer in consumers {
+  for number, edit consumer in consumers[..ready_count] {
     consumer.send(["CLAIM"])
     consumer.hears("BATCH 1 r{number} 1 partitions=0 rows=0")
     consumer.hears("OK claimed")
   }
+
+  for edit consumer in consumers { consumer.send(["CLAIM 1"]) }
+  for edit consumer in consumers { consumer.hears("OK none") }
+}
+
+// The crowd comes to a ledger that filled up gradually, and then to one that was nearly full when
+// its large batch outgrew its table.
+fn crowd_at_a_full_ledger(large_size: Int) {
+  var room = 0
+  harness.with_server("32M", () => {
+    var producer = harness.connect()
+    room = fill(edit producer, large_size, Int.max_value())
+    crowd_in()
+  })
+
+  harness.with_server("32M", () => {
+    var producer = harness.connect()
+    _ = fill(edit producer, large_size, room - 20)
+    _ = fits(edit producer, partitions("large", large_size))
+    crowd_in()
+  })
 }
 
 fn main() {
   harness.with_server("32M", fill_and_empty)
-  harness.with_server("32M", crowd_at_a_full_ledger)
+  for large_size in [1 << 18, 1 << 19] { crowd_at_a_full_ledger(large_size) }
 }
