@@ -148,6 +148,10 @@ pub fn Ledger.size(self) -> Size { @versions.size }
 
 pub fn Ledger.queue_size(self) -> Size { @queue.size }
 
+pub fn Ledger.partition_count(self, id: VersionId) -> Size {
+  @versions.get(id)?.partitions.size else 0
+}
+
 // A batch's first PARTITION or COMPLETE creates its version 1. Only `correct` creates others.
 pub fn Ledger.declare(edit self, id: VersionId, declaration: Declaration) {
   // It's refused only if it would change a released version, or there's no version to take it.

@@ -11,6 +11,7 @@ import ./replies
 // Generous estimates, for the longest names. test/full.stet checks them.
 const claim_bytes = 1536
 const version_bytes = 256
+const partition_bytes = 24
 
 pub type Request =
   | act(VersionId, Action)
@@ -139,7 +140,7 @@ fn apply(edit ledger: Ledger, id: VersionId, action: Action) -> Text fails Refus
     (old ledger).feeds.of(consumer).is_prefix_of(ledger.feeds.of(consumer))
   }
 
-  if action is not :status and not has_room(ledger) { fail Refusal.full }
+  if action is not :status and not has_room(ledger, id, action) { fail Refusal.full }
 
   match action {
     :declare(declaration) => ledger.declare(id, declaration)
@@ -155,9 +156,16 @@ fn apply(edit ledger: Ledger, id: VersionId, action: Action) -> Text fails Refus
 }
 
 // Claims are never refused, so that a full ledger can still be emptied. Their memory is set aside
-// here, and so is enough for the table of versions to double.
-fn has_room(ledger: Ledger) -> Bool {
-  config.has_memory_for_growth(ledger.queue_size() * claim_bytes + ledger.size() * version_bytes)
+// here, and so is enough for the table of versions to double. A version's table of partitions
+// doubles when it outgrows a power of two.
+fn has_room(ledger: Ledger, id: VersionId, action: Action) -> Bool {
+  var bytes = ledger.queue_size() * claim_bytes + ledger.size() * version_bytes
+  count = ledger.partition_count(id)
+  if action is :declare(:partition(_, _)) and count.is_power_of_two() {
+    bytes += count * partition_bytes
+  }
+
+  config.has_memory_for_growth(bytes)
 }
 
 fn announce_feed(ledger: Ledger, consumer: Name) {

@@ -12,6 +12,10 @@ pub const options: listener.Options = listener.Options {
   read_timeout: 60s,  // A consumer has no idle timeout, so half a line needs a limit of its own.
   shutdown_timeout: 4s,
   files_per_connection: 0,
+
+  // The listener plans for connections to have half of the memory, but a full ledger leaves them
+  // about an eighth. So this is four times what a waiting consumer takes.
+  memory_per_connection: 64 << 10,
 }
 
 pub fn handle_connection(edit connection: Connection) {
