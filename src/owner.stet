@@ -18,7 +18,7 @@ pub type Request =
   | claim_next(Name)
   | read_feed(consumer: Name, from: Int, to: Int)
 
-pub type Reply = lines(Text) | claimed(Bool)
+pub type Reply = lines(Text) | claimed(Bool) | out_of_range
 
 pub shared port Requests = mailbox.Mailbox<Request, Reply>
 
@@ -35,7 +35,7 @@ pub fn claim_next(consumer: Name) -> Bool { call(:claim_next(consumer)) is :clai
 
 // Returns the lines for the positions `from..to` of the consumer's feed.
 pub fn read_feed(consumer: Name, from: Int, to: Int) -> Text {
-  :lines(text) = call(:read_feed(consumer, from, to)) else panic("a read is answered with lines")
+  :lines(text) = call(:read_feed(consumer, from, to)) else panic("those messages exist")
   text
 }
 
@@ -54,10 +54,6 @@ pub fn run() {
 }
 
 fn answer(edit ledger: Ledger, request: Request) -> Reply {
-  require if request is :read_feed(consumer, from, to) {
-    0 <= from <= to <= ledger.feeds.of(consumer).size
-  }
-
   claim never panics  // A panic here would end the server, and lose the ledger.
 
   // Nothing that was posted is lost, so no request can undo a claim or a notice.
@@ -87,8 +83,11 @@ fn answer(edit ledger: Ledger, request: Request) -> Reply {
         and ledger.feeds.of(consumer) == (old ledger).feeds.of(consumer) + [:batch(id)]
       none => result == :claimed(false)
     }
-    :read_feed(consumer, from, to) =>
+    :read_feed(consumer, from, to) => if 0 <= from <= to <= (old ledger).feeds.of(consumer).size {
       result is :lines(text) and text.bytes == lines_of(old ledger, consumer, from, to)
+    } else {
+      result is :out_of_range
+    }
   }
 
   reply: Reply = match request {
@@ -98,7 +97,9 @@ fn answer(edit ledger: Ledger, request: Request) -> Reply {
       if has_claimed { announce_feed(ledger, consumer) }
       :claimed(has_claimed)
     }
-    :read_feed(consumer, from, to) => :lines(page(ledger, consumer, from, to))
+    :read_feed(consumer, from, to) if 0 <= from <= to <= ledger.feeds.of(consumer).size =>
+      :lines(page(ledger, consumer, from, to))
+    :read_feed(_, _, _) => :out_of_range  // The caller has a bug, so it's the one to panic.
   }
 
   // The proof is much quicker in two parts, before and after the queue is trimmed.
