@@ -96,6 +96,22 @@ pub spec fn Ledger.released_totals(self, id: VersionId) -> Totals? {
   if @versions.get(id) is some(version) and version.is_released { version.declared } else { none }
 }
 
+// Whether that version is as it was in `earlier`, with the declaration recorded.
+pub spec fn Ledger.has_recorded(
+  self,
+  earlier: Ledger,
+  id: VersionId,
+  declaration: Declaration,
+) -> Bool {
+  before = earlier.versions.get(id) else Version()
+  @versions.get(id) is some(after) and after.records(before, declaration)
+}
+
+// Whether that version has been superseded since `earlier`.
+pub spec fn Ledger.has_corrected(self, earlier: Ledger, id: VersionId) -> Bool {
+  is_superseded(@versions, id) and not is_superseded(earlier.versions, id)
+}
+
 pub table Refusal | reason: Str {
   unknown         | "there's no such version"
   released        | "a released version can't change"
@@ -163,11 +179,7 @@ pub fn Ledger.declare(edit self, id: VersionId, declaration: Declaration) {
   }
 
   // The version keeps all else that was declared of it, and no other version is touched.
-  claim if succeeds {
-    before = (old @versions).get(id) else Version()
-    @versions.get(id) is some(after) and after.records(before, declaration)
-  }
-
+  claim if succeeds { @has_recorded(old self, id, declaration) }
   claim every other: VersionId {
     other == id or @versions.get(other) == (old @versions).get(other)
   }

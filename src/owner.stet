@@ -137,6 +137,16 @@ fn page(ledger: Ledger, consumer: Name, from: Int, to: Int) -> Text {
 
 fn apply(edit ledger: Ledger, id: VersionId, action: Action) -> Text fails Refusal {
   claim if fails or action is :status { identical(ledger, old ledger) }
+
+  // A producer never hears OK for a change that wasn't made.
+  claim if succeeds {
+    match action {
+      :declare(declaration) => ledger.has_recorded(old ledger, id, declaration)
+      :correct => ledger.has_corrected(old ledger, id)
+      :status => true
+    }
+  }
+
   claim every consumer: Name {
     (old ledger).feeds.of(consumer).is_prefix_of(ledger.feeds.of(consumer))
   }
