@@ -69,7 +69,6 @@ pub fn Version.declare(edit self, declaration: Declaration) {
   claim cost.steps() <= 100  // However many partitions there are.
 
   proof sum_bounds(@partitions.values(), rows => rows, 0, Int.max_value())
-  proof sum_bounds(@partitions.keys(), number => number, 0, max_partitions)
   proof pigeonhole_in_range(@partitions.keys(), number => number, 0, max_partitions)
 
   match declaration {
@@ -132,8 +131,6 @@ proof fn least_sum(numbers: [Partition]) {
   if numbers.find_max_by(number => number) is some(at) {
     pigeonhole_in_range(numbers, number => number, 0, numbers[at] + 1)
     spec rest = numbers[..at] + numbers[at + 1..]
-    prove numbers.sum() == rest.sum() + numbers[at]
-    prove every number in rest { number < numbers[at] }
     least_sum(rest)
   }
 }
