@@ -25,7 +25,7 @@ That prints:
     SUPERSEDED 2 orders 1 by=2
 
 ## The protocol
-A command is a line of up to 1,024 bytes, with spaces between its fields. Each gets one reply, in order, which begins with `OK` or `ERR`. A name is 1 to 128 printable ASCII characters. A batch's versions count from 1, and its partitions, of which there can be a million, from 0.
+A command is a line of up to 1,024 bytes, with spaces between its fields. Each gets one reply, in order, which begins with `OK` or `ERR`. You may send several at once, but read the replies as you go, such as after every thousand lines, since the server stops reading while they pile up. A name is 1 to 128 printable ASCII characters. A batch's versions count from 1, and its partitions, of which there can be a million, from 0.
 
 ### Producers
 | Command | What it does |
@@ -51,9 +51,9 @@ Messages can come before or after any reply. Each consumer's are numbered from 1
     BATCH number batch version partitions=P rows=R
     SUPERSEDED number batch version by=N
 
-**Keep the number of the last message that you handled,** and give it as `seen` when you reconnect. You then get each message exactly once, even if it was lost with the connection or fell due while you were away. A lower number replays the later messages.
+**Keep the number of the last message that you handled,** and give it as `seen` when you reconnect. You then get each message exactly once, even if it was lost with the connection or fell due while you were away. A lower number replays the later messages. If you get `ERR ahead` for the right number, the server has restarted, so start again from 0.
 
-Give each worker its own name, since a new connection under a name replaces the old one.
+Give each worker its own name, since a CONSUMER replaces any connection that has that name.
 
 ### Errors
 `ERR missing FIELD` and `ERR invalid FIELD` name the first field at fault, which is `end` if there are too many. The connection stays open, unless that's `command`, or `line` for one that's too long. The other errors are `unknown`, `released`, `unreleased`, `superseded`, `full`, `anonymous`, `joined` and `ahead`. Each is followed by an explanation in parentheses, and changes nothing.
@@ -69,24 +69,25 @@ These hold for the ledger (src/ledger.stet, version.stet and feeds.stet), whatev
 - A released version's partitions and totals never change. It can be corrected once, unless it's version 1,000,000,000. That creates the next version, empty, and changes no other's partitions or totals.
 - The messages of a superseded version's claimant have exactly one notice of it, and there are no other notices. A message is never removed or renumbered.
 - A status has the version's true stage, counts and claimant.
+- The work for a declaration, a correction or a status doesn't grow with the batch or the ledger, counting each use of a table as one step.
 
 These hold for each request that reaches the task that owns the ledger (src/owner.stet):
-- A STATUS or a refused command leaves the ledger as it was.
-- It posts the true number of messages for each consumer who has a new one, and whether any version is ready to claim.
+- A declaration or a correction that it accepts has been made. A STATUS or a refused command leaves the ledger as it was.
+- It tells the connections whenever a consumer has new messages, with their true number, and whether any version is ready to claim.
 - Asked for a range of a consumer's messages, it gives each one once, in order, with the number and text that are shown above. A BATCH has the declared counts.
 
 And for the parser (src/protocol.stet, against the rules in grammar.stet):
 - A line that spells a command gives that command, with those values. Any other line gives an error that names its first field at fault, and whether that's missing or invalid.
 
-None of the three can panic, short of running out of memory, with one exception. That a connection asks only for messages that exist is checked at run time, and a failure there would end the server.
+No line or request can make any of the three panic, short of running out of memory.
 
 ## What's only tested
 The proofs stop at those three parts. Nothing is proved of the connections (src/talk.stet, session.stet and board.stet). So these are only tested:
-- Splitting input into lines, the limit on their size, and passing each command to the right call of the ledger.
+- Splitting input into lines, the limit on their size, and passing each command and its reply between the connection and the owner.
 - Waking consumers and getting their messages to them, once each, through races, lost or replaced connections and slow readers.
 - That the consumer who has waited longest is served first.
 - The text of `OK` and `ERR` replies, timeouts, shutdown and a batch of a million partitions.
-- When the ledger is full, and that it can then still be emptied.
+- That the owner accepts every command that the ledger would, until it's full. That a full ledger can still be emptied, even with every connection in use.
 
 src/main_model.tests compares what clients hear with a plain model, and races.tests runs producers and consumers at the same time.
 
