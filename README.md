@@ -69,7 +69,6 @@ These hold for the ledger (src/ledger.stet, version.stet and feeds.stet), whatev
 - A released version's partitions and totals never change. It can be corrected once, unless it's version 1,000,000,000. That creates the next version, empty, and changes no other's partitions or totals.
 - The messages of a superseded version's claimant have exactly one notice of it, and there are no other notices. A message is never removed or renumbered.
 - A status has the version's true stage, counts and claimant.
-- The work for a declaration, a correction or a status doesn't grow with the batch or the ledger, counting each use of a table as one step.
 
 These hold for each request that reaches the task that owns the ledger (src/owner.stet):
 - A declaration or a correction that it accepts has been made. A STATUS or a refused command leaves the ledger as it was.
@@ -86,7 +85,8 @@ The proofs stop at those three parts. Nothing is proved of the connections (src/
 - Splitting input into lines, the limit on their size, and passing each command and its reply between the connection and the owner.
 - Waking consumers and getting their messages to them, once each, through races, lost or replaced connections and slow readers.
 - That the consumer who has waited longest is served first.
-- The text of `OK` and `ERR` replies, timeouts, shutdown and a batch of a million partitions.
+- The text of `OK` and `ERR` replies, timeouts and shutdown.
+- That a command stays quick on a batch of a million partitions.
 - That the owner accepts every command that the ledger would, until it's full. That a full ledger can still be emptied, even with every connection in use.
 
 src/main_model.tests compares what clients hear with a plain model, and races.tests runs producers and consumers at the same time.

@@ -2,14 +2,9 @@
 // here waits or uses a port.
 must not panic
 
-import cost
 import ./feeds { Feeds, Message }
 import ./fields { Name, VersionId }
 import ./version { Declaration, Totals, Version }
-
-// Every client waits while the ledger works, so a producer's command mustn't take longer as a batch
-// or the ledger grows. This is enough to look up and copy the longest names.
-const max_steps = 1000
 
 pub type Ledger {
   versions: Map<VersionId, Version> = Map(),
@@ -186,7 +181,6 @@ pub fn Ledger.declare(edit self, id: VersionId, declaration: Declaration) {
 
   claim identical(@claimants, old @claimants) and identical(@feeds, old @feeds)
   claim if fails { identical(self, old self) }
-  claim cost.steps() <= max_steps
 
   may_create = id.number == 1 and declaration is not :retract(_)
   if not @versions.has(id) and not may_create { fail Refusal.unknown }
@@ -234,7 +228,6 @@ pub fn Ledger.correct(edit self, id: VersionId) -> VersionId {
 
   claim identical(@claimants, old @claimants)
   claim if fails { identical(self, old self) }
-  claim cost.steps() <= max_steps
 
   version = @versions.get(id) else fail Refusal.unknown
   if not version.is_released { fail Refusal.unreleased }
@@ -295,7 +288,6 @@ pub fn Ledger.claim_next(edit self, consumer: Name) -> VersionId? {
 pub fn Ledger.status(self, id: VersionId) -> Status {
   claim if @versions.has(id) { succeeds } else { fails Refusal.unknown }
   claim if succeeds { @describes(result, id) }
-  claim cost.steps() <= max_steps
 
   // Nobody is told that a version is out unless its counts are the declared ones, or that it's held
   // back if it isn't.

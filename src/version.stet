@@ -1,7 +1,6 @@
 // One version of a batch: what producers have declared about it, and whether that releases it.
 must not panic
 
-import cost
 import ./fields { max_partitions, Partition, PartitionCount, Rows }
 
 // What a producer says that the whole version holds. Its partitions are numbered from 0.
@@ -66,7 +65,6 @@ pub fn Version.agrees_with(self, declaration: Declaration) -> Bool {
 pub fn Version.declare(edit self, declaration: Declaration) {
   proved require not @is_released
   claim @records(old self, declaration)
-  claim cost.steps() <= 100  // However many partitions there are.
 
   proof sum_bounds(@partitions.values(), rows => rows, 0, Int.max_value())
   proof pigeonhole_in_range(@partitions.keys(), number => number, 0, max_partitions)

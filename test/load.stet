@@ -36,8 +36,18 @@ fn send_misnumbered(edit producer: Client, count: Int, stage: Str, limit: Durati
   }
 }
 
+// Sends 50,000 lines, going round the given ones, within the time limit.
+fn repeat(edit producer: Client, lines: [Text], limit: Duration) {
+  start = Clock.monotonic()
+  for _ in 0..50_000 by lines_per_write {
+    producer.send(List.filled_by(lines_per_write, at => lines[at % lines.size]))
+    for _ in 0..lines_per_write { _ = producer.receive() }
+    if Clock.monotonic() - start > limit { panic("repeating {lines} took over {limit}") }
+  }
+}
+
 // Both counts match, so only the numbers hold this batch back. Running its jobs again should take
-// about as long as the first time.
+// about as long as the first time, and no other command may visit every partition either.
 fn rerun_of_a_mismatch() {
   count = partitions - lines_per_write
   var producer = harness.connect()
@@ -48,6 +58,19 @@ fn rerun_of_a_mismatch() {
   producer.send(["COMPLETE shifted 1 {count} {count}"])
   producer.hears("OK mismatch partitions={count}/{count} rows={count}/{count}")
   send_misnumbered(edit producer, count, "mismatch", first_time * 20)
+
+  rounds: List<List<Text>> = [
+    ["COMPLETE shifted 1 {count + 1} {count}", "COMPLETE shifted 1 {count} {count}"],
+    ["RETRACT shifted 1 {count}", "PARTITION shifted 1 {count} 1"],
+    ["RETRACT shifted 1 1", "PARTITION shifted 1 1 1"],
+    ["RETRACT shifted 1 0"],
+    ["STATUS shifted 1", "CORRECT shifted 1"],
+  ]
+  for lines in rounds { repeat(edit producer, lines, first_time * 3) }
+
+  producer.send(["RETRACT shifted 1 {count}", "PARTITION shifted 1 0 1"])
+  producer.hears("OK waiting partitions={count - 1}/{count} rows={count - 1}/{count}")
+  producer.hears("OK released partitions={count}/{count} rows={count}/{count}")
 }
 
 fn crowd() {
