@@ -163,7 +163,21 @@ pub fn Ledger.partition_count(self, id: VersionId) -> Size {
   @versions.get(id)?.partitions.size else 0
 }
 
+// Whether `declare` would do anything, as opposed to refusing or hearing it again.
+pub fn Ledger.would_declare(self, id: VersionId, declaration: Declaration) -> Bool {
+  version = @versions.get(id) else return may_create(id, declaration)
+  not version.is_released and not version.agrees_with(declaration)
+}
+
+pub fn Ledger.would_correct(self, id: VersionId) -> Bool {
+  @stage(id) is :released | :claimed and id.next() is not none
+}
+
 // A batch's first PARTITION or COMPLETE creates its version 1. Only `correct` creates others.
+fn may_create(id: VersionId, declaration: Declaration) -> Bool {
+  id.number == 1 and declaration is not :retract(_)
+}
+
 pub fn Ledger.declare(edit self, id: VersionId, declaration: Declaration) {
   // It's refused only if it would change a released version, or there's no version to take it.
   claim match (old @versions).get(id) {
@@ -182,8 +196,7 @@ pub fn Ledger.declare(edit self, id: VersionId, declaration: Declaration) {
   claim identical(@claimants, old @claimants) and identical(@feeds, old @feeds)
   claim if fails { identical(self, old self) }
 
-  may_create = id.number == 1 and declaration is not :retract(_)
-  if not @versions.has(id) and not may_create { fail Refusal.unknown }
+  if not @versions.has(id) and not may_create(id, declaration) { fail Refusal.unknown }
   edit version = @versions.get_or_insert(id, Version())
   if version.is_released {
     if version.agrees_with(declaration) { return }

@@ -1,9 +1,13 @@
-// The one task that holds the ledger. It applies requests in the order that they arrive.
+// The one task that holds the ledger. It applies requests in the order that they arrive. With a
+// journal, it saves each change before it makes it, so the ledger never holds what a crash could
+// undo, and a failed save leaves nothing to take back.
 import server/config
 import server/listener { EndReason }
 import server/mailbox
 import ./board { Board }
+import ./changes { Change }
 import ./fields { Name, VersionId }
+import ./journal { Journal }
 import ./ledger { Ledger, Refusal }
 import ./protocol { Action }
 import ./replies
@@ -18,7 +22,7 @@ pub type Request =
   | claim_next(Name)
   | read_feed(consumer: Name, from: Int, to: Int)
 
-pub type Reply = lines(Text) | claimed(Bool) | out_of_range
+pub type Reply = lines(Text) | claimed(Bool) | unsaved | out_of_range
 
 pub shared port Requests = mailbox.Mailbox<Request, Reply>
 
@@ -26,12 +30,24 @@ pub shared port Requests = mailbox.Mailbox<Request, Reply>
 
 // Returns the reply to send.
 pub fn act(id: VersionId, action: Action) -> Text {
-  :lines(text) = call(:act(id, action)) else panic("an action is answered with a line")
-  text
+  match call(:act(id, action)) {
+    :lines(text) => text
+    :unsaved => replies.storage
+    :claimed(_) | :out_of_range => panic("an action is answered with a line")
+  }
 }
 
-// Returns whether a version was ready. If so, it's now in the consumer's feed.
-pub fn claim_next(consumer: Name) -> Bool { call(:claim_next(consumer)) is :claimed(true) }
+// After `claimed`, the version is in the consumer's feed.
+pub type ClaimOutcome = claimed | none_ready | unsaved
+
+pub fn claim_next(consumer: Name) -> ClaimOutcome {
+  match call(:claim_next(consumer)) {
+    :claimed(true) => :claimed
+    :claimed(false) => :none_ready
+    :unsaved => :unsaved
+    :lines(_) | :out_of_range => panic("that isn't an answer to a claim")
+  }
+}
 
 // Returns the lines for the positions `from..to` of the consumer's feed.
 pub fn read_feed(consumer: Name, from: Int, to: Int) -> Text {
@@ -47,12 +63,61 @@ fn call(take request: Request) -> Reply {
 
 // ## The owner
 
-// Serves requests until it's canceled.
-pub fn run() {
+pub unique type Owner { ledger: Ledger = Ledger(), journal: Journal? = none }
+
+pub fn in_memory() -> Owner { Owner {} }
+
+// Loads the ledger that's saved in the folder, and posts its news on the board.
+pub fn open(folder: Path) -> Owner {
   var ledger = Ledger()
-  mailbox.serve(Requests, request => answer(edit ledger, request))
+  found = journal.read(folder, change => replay(edit ledger, change))
+  Owner { ledger, journal: found.open() }
 }
 
+// Serves requests until it's canceled.
+pub fn Owner.run(edit self) {
+  mailbox.serve(Requests, request => @save_and_answer(request))
+}
+
+fn Owner.save_and_answer(edit self, request: Request) -> Reply {
+  if not has_room(@ledger, request) { return :lines(replies.refusal(:full)) }
+  if edit @journal is some(disk) and would_change(@ledger, request) {
+    if not disk.save([request].filter_map(change_for)) { return :unsaved }
+  }
+
+  answer(edit @ledger, request)
+}
+
+fn would_change(ledger: Ledger, request: Request) -> Bool {
+  match request {
+    :act(id, :declare(declaration)) => ledger.would_declare(id, declaration)
+    :act(id, :correct) => ledger.would_correct(id)
+    :claim_next(_) => ledger.queue_size() > 0
+    :act(_, :status) | :read_feed(_, _, _) => false
+  }
+}
+
+fn change_for(request: Request) -> Change? {
+  match request {
+    :act(id, :declare(declaration)) => :declare(id, [declaration])
+    :act(id, :correct) => :correct(id)
+    :claim_next(consumer) => :claim_next(consumer)
+    :act(_, :status) | :read_feed(_, _, _) => none
+  }
+}
+
+// A saved change goes the same way as the request that it came from.
+pub fn replay(edit ledger: Ledger, change: Change) {
+  match change {
+    :declare(id, declarations) => for declaration in declarations {
+      _ = answer(edit ledger, :act(id, :declare(declaration)))
+    }
+    :correct(id) => _ = answer(edit ledger, :act(id, :correct))
+    :claim_next(consumer) => _ = answer(edit ledger, :claim_next(consumer))
+  }
+}
+
+// What this does to the ledger mustn't depend on anything else, or a replay could differ.
 fn answer(edit ledger: Ledger, request: Request) -> Reply {
   claim never panics  // A panic here would end the server, and lose the ledger.
 
@@ -151,8 +216,6 @@ fn apply(edit ledger: Ledger, id: VersionId, action: Action) -> Text fails Refus
     (old ledger).feeds.of(consumer).is_prefix_of(ledger.feeds.of(consumer))
   }
 
-  if action is not :status and not has_room(ledger, id, action) { fail Refusal.full }
-
   match action {
     :declare(declaration) => ledger.declare(id, declaration)
     :correct => {
@@ -169,7 +232,10 @@ fn apply(edit ledger: Ledger, id: VersionId, action: Action) -> Text fails Refus
 // Claims are never refused, so that a full ledger can still be emptied. Their memory is set aside
 // here, and so is enough for the table of versions to double. A version's table of partitions
 // doubles when it outgrows a power of two.
-fn has_room(ledger: Ledger, id: VersionId, action: Action) -> Bool {
+fn has_room(ledger: Ledger, request: Request) -> Bool {
+  :act(id, action) = request else return true
+  if action is :status { return true }
+
   var bytes = ledger.queue_size() * claim_bytes + ledger.size() * version_bytes
   count = ledger.partition_count(id)
   if action is :declare(:partition(_, _)) and count.is_power_of_two() {

@@ -41,6 +41,7 @@ pub fn message(ledger: Ledger, number: Int, told: Message) -> Text {
 pub const anonymous = "ERR anonymous (send CONSUMER first)\n"
 pub const joined = "ERR joined (this connection already has a consumer)\n"
 pub const ahead = "ERR ahead (that consumer hasn't had so many messages)\n"
+pub const storage = "ERR storage (the disk is full or failing, so nothing was changed)\n"
 
 pub fn refusal(why: Refusal) -> Text { "ERR {why.name} ({why.reason})\n" }
 

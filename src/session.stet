@@ -5,7 +5,7 @@ import server/listener { Connection, EndReason }
 import server/waiters
 import ./board { Board, SessionId }
 import ./fields { Name }
-import ./owner
+import ./owner { ClaimOutcome }
 
 // A long backlog goes out in pages, so that it doesn't fill memory or hold up the owner.
 const page_size = 64
@@ -60,15 +60,19 @@ pub fn Session.read_line(edit self, edit connection: Connection, max_size: Int) 
   }
 }
 
-// Waits in line for a version, and returns whether it got one. If so, it has sent the message.
-pub fn Session.claim_next(edit self, edit connection: Connection, timeout: Duration) -> Bool {
+// Waits in line for a version, and sends the message if it gets one.
+pub fn Session.claim_next(
+  edit self,
+  edit connection: Connection,
+  timeout: Duration,
+) -> ClaimOutcome {
   connection.flush()  // Pushes go straight to the socket, and mustn't pass an earlier reply.
   consumer = copy @consumer
   id = @id
   socket = connection.socket
 
   // Messages go out from a second task, since leaving the queue for one would lose the place in it.
-  has_claimed = tasks.cancel_when_with(
+  outcome = tasks.cancel_when_with(
     edit self,
     () => wait_in_line(edit connection, consumer, id, timeout),
     lent => lent.push_messages(socket),
@@ -79,7 +83,7 @@ pub fn Session.claim_next(edit self, edit connection: Connection, timeout: Durat
 
   @check_may_send()
   @catch_up(edit connection)
-  has_claimed
+  outcome
 }
 
 fn wait_in_line(
@@ -87,7 +91,7 @@ fn wait_in_line(
   consumer: Name,
   id: SessionId,
   timeout: Duration,
-) -> Bool {
+) -> ClaimOutcome {
   turn = waiters.wait_in_queue(
     edit connection,
     [board.queue_key],
@@ -97,20 +101,20 @@ fn wait_in_line(
     _ => take_turn(consumer, id),
   )
   match turn {
-    some(:claimed) => true
+    some(:ended(outcome)) => outcome
     some(:interrupted) => fail EndReason.aborted
-    none => false
+    none => :none_ready
   }
 }
 
-type Turn = claimed | interrupted
+type Turn = ended(ClaimOutcome) | interrupted
 
 fn take_turn(consumer: Name, id: SessionId) -> Turn? {
   // A replaced session is still in the queue if it's stuck in a write.
   if not Board.is_current(consumer, id) { return :interrupted }
 
-  has_claimed = owner.claim_next(consumer) catch _ { return :interrupted }
-  if has_claimed { :claimed } else { none }
+  outcome = owner.claim_next(consumer) catch _ { return :interrupted }
+  if outcome is :none_ready { none } else { :ended(outcome) }
 }
 
 // Writes messages as they come, until it's canceled, the session is replaced or a write fails.

@@ -58,7 +58,11 @@ fn run_command(edit connection: Connection, edit joined: Session?, command: Comm
     }
     :claim_next(timeout) => {
       edit current = joined else return replies.anonymous
-      if current.claim_next(edit connection, timeout) { "OK claimed\n" } else { "OK none\n" }
+      match current.claim_next(edit connection, timeout) {
+        :claimed => "OK claimed\n"
+        :none_ready => "OK none\n"
+        :unsaved => replies.storage
+      }
     }
   }
 }

@@ -1,0 +1,170 @@
+// These tests run the real main with --data, on a simulated disk.
+import server/scenarios { checkpoint, close, kill, power_loss, send_sigterm, set_disk_fault, start }
+import server/scenarios { read_file, run_command, write_bytes }
+import ./main
+
+with scenarios
+
+const storage = "ERR storage (the disk is full or failing, so nothing was changed)"
+
+fn with_server(scenario: fn()) {
+  scenarios.run(main.main, settings: ["--listen", "127.0.0.1:8090", "--data", "kept"], scenario)
+}
+
+// Sends lines on the named connection, which stays open, and returns the lines that come back.
+fn send(connection: Str, lines: [Text]) -> List<Text> {
+  text = lines.map(line => "{line}\n").join("")
+  write_bytes(connection, text, 1s).bytes().utf8_lossy().lines().map(line => copy line)
+}
+
+const connections: List<Text> = ["job", "ann", "bo"]
+
+type Stop = kill | power_cut | shutdown
+
+fn restart(how: Stop) {
+  for connection in connections { _ = send(connection, []) }  // Only an open one can be closed.
+  match how {
+    :kill => kill()
+    :power_cut => power_loss()
+    :shutdown => send_sigterm()
+  }
+
+  for connection in connections { close(connection) }
+  start([])
+}
+
+// ## The ticket's cases
+
+fn an_unfinished_version_comes_back(how: Stop) {
+  _ = send("job", ["PARTITION orders 1 0 250", "COMPLETE orders 1 2 600"])
+  restart(how)
+  expect send("job", ["STATUS orders 1", "PARTITION orders 1 1 350"])
+    == ["OK waiting partitions=1/2 rows=250/600", "OK released partitions=2/2 rows=600/600"]
+}
+
+fn a_claim_comes_back(how: Stop) {
+  expect send("ann", ["CONSUMER ann 0", "CLAIM"])
+    == ["OK unseen=0", "BATCH 1 orders 1 partitions=2 rows=600", "OK claimed"]
+  restart(how)
+  expect send("job", ["COMPLETE orders 1 2 600", "PARTITION orders 1 1 351"]) == [
+    "OK claimed partitions=2/2 rows=600/600 claimant=ann",
+    "ERR released (a released version can't change)",
+  ]
+  expect send("bo", ["CONSUMER bo 0", "CLAIM 0"]) == ["OK unseen=0", "OK none"]
+}
+
+fn a_correction_comes_back(how: Stop) {
+  expect send("job", ["CORRECT orders 1"]) == ["OK version=2"]
+  restart(how)
+  expect send("job", ["CORRECT orders 1", "STATUS orders 2"]) == [
+    "ERR superseded (that version has already been corrected)",
+    "OK open partitions=0/? rows=0/?",
+  ]
+  expect send("ann", ["CONSUMER ann 1"]) == ["OK unseen=1", "SUPERSEDED 2 orders 1 by=2"]
+  restart(how)
+  expect send("ann", ["CONSUMER ann 3", "CONSUMER ann 2"])
+    == ["ERR ahead (that consumer hasn't had so many messages)", "OK unseen=0"]
+}
+
+fn the_order_of_release_comes_back(how: Stop) {
+  _ = send("job", ["PARTITION a 1 0 5", "COMPLETE c 1 0 0", "COMPLETE b 1 0 0"])
+  _ = send("job", ["COMPLETE a 1 1 5", "CORRECT b 1"])
+  restart(how)
+  expect send("ann", ["CONSUMER ann 2", "CLAIM 0", "CLAIM 0", "CLAIM 0"]) == [
+    "OK unseen=0",
+    "BATCH 3 c 1 partitions=0 rows=0",
+    "OK claimed",
+    "BATCH 4 a 1 partitions=1 rows=5",
+    "OK claimed",
+    "OK none",
+  ]
+}
+
+fn what_was_replaced_stays_gone(how: Stop) {
+  _ = send("job", ["PARTITION m 1 0 5", "PARTITION m 1 7 9", "PARTITION m 1 0 6", "RETRACT m 1 7"])
+  restart(how)
+  expect send("job", ["STATUS m 1", "COMPLETE m 1 1 6"])
+    == ["OK open partitions=1/? rows=6/?", "OK released partitions=1/1 rows=6/6"]
+}
+
+test "the ledger comes back after a kill, a power cut or a shutdown" {
+  with_server(() => {
+    how = each(Stop.all)
+    an_unfinished_version_comes_back(how)
+    a_claim_comes_back(how)
+    a_correction_comes_back(how)
+    the_order_of_release_comes_back(how)
+    what_was_replaced_stays_gone(how)
+  })
+}
+
+// Runs another server on that folder, which has to name it and exit with 1 before it listens.
+fn check_refuses(folder: Str) {
+  result = run_command("--listen 127.0.0.1:8091 --data {folder}")
+  expect result.exit_code == 1 and result.stdout == "" and result.stderr.contains(folder)
+}
+
+test "a second server can't use the folder" {
+  with_server(() => {
+    _ = send("job", ["COMPLETE m 1 0 0"])
+    check_refuses("kept")
+    expect send("job", ["STATUS m 1"]) == ["OK released partitions=0/0 rows=0/0"]
+  })
+}
+
+test "a plain file isn't a folder" {
+  scenarios.run(main.main, autostart: false, files: [("plain.txt", "hello")], () => {
+    check_refuses("plain.txt")
+    expect read_file("plain.txt") == "hello"
+  })
+}
+
+// ## A full or failing disk
+
+test "a full disk refuses every change, answers everything else, and then recovers" {
+  with_server(() => {
+    _ = send("job", ["COMPLETE a 1 0 0", "COMPLETE b 1 0 0", "PARTITION c 1 0 5"])
+    _ = send("ann", ["CONSUMER ann 0", "CLAIM"])
+    set_disk_fault(:full)
+    expect send("job", ["PARTITION c 1 0 6", "COMPLETE d 1 0 0", "RETRACT c 1 0", "CORRECT a 1"])
+      == List<Text>.filled(4, storage)
+    expect send("ann", ["CLAIM"]) == [storage]
+    expect send("job", ["PARTITION c 1 1 1", "PARTITION c 1 0 5", "CORRECT c 1", "STATUS d 1"]) == [
+      storage,
+      "OK open partitions=1/? rows=5/?",
+      "ERR unreleased (only a released version can be corrected)",
+      "ERR unknown (there's no such version)",
+    ]
+
+    set_disk_fault(:ok)
+    if each(false, true) {
+      restart(each(Stop.all))
+      expect send("ann", ["CONSUMER ann 1"]) == ["OK unseen=0"]
+    }
+
+    expect send("job", ["STATUS c 1", "STATUS d 1", "CORRECT a 1"]) == [
+      "OK open partitions=1/? rows=5/?",
+      "ERR unknown (there's no such version)",
+      "OK version=2",
+    ]
+    expect send("ann", ["CLAIM"])
+      == ["SUPERSEDED 2 a 1 by=2", "BATCH 3 b 1 partitions=0 rows=0", "OK claimed"]
+  })
+}
+
+test "a write that can't be taken back gets no reply, and stops the server" {
+  with_server(() => {
+    _ = send("job", ["COMPLETE a 1 0 0"])
+    since = checkpoint()
+    set_disk_fault(:error)
+    reply = write_bytes("job", "COMPLETE b 1 0 0\n", 1s)
+    expect reply.is_closed() and reply.bytes().is_empty()
+    expect since.exit_codes() == [1]
+
+    set_disk_fault(:ok)
+    close("job")
+    start([])
+    expect send("job", ["STATUS a 1", "COMPLETE b 1 0 0"])
+      == List<Text>.filled(2, "OK released partitions=0/0 rows=0/0")
+  })
+}
