@@ -1,6 +1,10 @@
 // The folder that keeps the ledger, as a log of changes. Each save is one record, so a crash keeps
 // all of its changes or none.
+//
+// A log that has lost its end looks just like one whose last write was cut short. So the saves are
+// numbered, and a small file beside the log counts those that were confirmed.
 import bytes { Bytes }
+import crc
 import error
 import io
 import tasks
@@ -8,15 +12,22 @@ import server/wal
 import ./changes { Change }
 
 const log_name = "ledger"
+const count_name = "ledger.count"
 const lock_wait = 1s  // A server that has just been killed may not have let go yet.
 
-data Record { changes: List<Change> }
+data Record { number: Size, changes: List<Change> }
 Record is Bytes { is_saved = true }
 
 // A folder that has been locked and read, with nothing in it changed.
-pub unique type Found { folder: Path, lock: io.Lock }
+pub unique type Found { folder: Path, lock: io.Lock, saves: Size }
 
-pub unique type Journal { folder: Path, lock: io.Lock, log: wal.BlockingLog }
+pub unique type Journal {
+  folder: Path,
+  lock: io.Lock,
+  log: wal.BlockingLog,
+  count_file: io.File,
+  saves: Size,
+}
 
 // Passes each saved change to `replay`, oldest first. A missing folder is created.
 pub fn read(folder: Path, replay: fn(Change)) -> Found {
@@ -25,30 +36,62 @@ pub fn read(folder: Path, replay: fn(Change)) -> Found {
     fail error.other("another server is using it")
   }
 
+  confirmed = read_count(folder)
+  var saves = 0
   wal.read(folder, log_name, saved => {
     record = bytes.try_decode<Record>(saved) else return false
     for change in record.changes { replay(change) }
+    saves = record.number
     true
   }) catch error.Error { cause: :missing, .. } {}
 
-  Found { folder, lock }
+  if saves < confirmed {
+    fail error.other("it's damaged: {confirmed} writes were confirmed, and its log has {saves}")
+  }
+
+  Found { folder, lock, saves }
+}
+
+// The count is written in place, so a power cut can spoil it. It then says nothing.
+fn read_count(folder: Path) -> Int {
+  saved = io.read("{folder}/{count_name}") catch io.Error { reason: :missing, .. } { return 0 }
+  count = Size.of(saved.le64(0) else return 0) else return 0
+  if saved.starts_with(count_bytes(count)) { count } else { 0 }
+}
+
+fn count_bytes(count: Size) -> List<u8> {
+  var out = List<u8>()
+  out.put_le64(u64(count))
+  out.put_le32(crc.crc32c(0, out))
+  out
 }
 
 // Trims any write that a crash cut short, and makes sure that what was read is on the disk.
 pub fn Found.open(take self) -> Journal {
   log = wal.open_blocking(@folder, log_name, _ => true)
   if not log.is_ok() { fail error.other("there's no room to copy its log") }
-  Journal { folder: take @folder, lock: take @lock, log }
+  count_file = io.open_to_write("{@folder}/{count_name}")
+  count_file.write_at(0, count_bytes(@saves))
+  count_file.sync()
+  Journal { folder: take @folder, lock: take @lock, log, count_file, saves: @saves }
 }
 
 // Returns true once the changes are on the disk, or false if no restart will find any of them.
 pub fn Journal.save(edit self, take changes: List<Change>) -> Bool {
-  @log.append(bytes.encode(Record { changes })) catch _ {
+  @log.append(bytes.encode(Record { number: @saves + 1, changes })) catch _ {
     @stop_if_in_doubt()
     return false
   }
 
+  // The changes are safe whether or not this works. A count that lags only shows less damage, so it
+  // isn't worth a second sync.
+  @saves += 1
+  @count_file.write_at(0, count_bytes(@saves)) catch e { Log.line("{e}") }
   true
+}
+
+pub fn Journal.sync_count(self) {
+  as_cleanup(() => @count_file.sync()) catch e { Log.line("{e}") }
 }
 
 // If it isn't known what a restart would find, there's no safe answer to give anyone.

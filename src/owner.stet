@@ -77,6 +77,7 @@ pub fn open(folder: Path) -> Owner {
 // Serves requests until it's canceled.
 pub fn Owner.run(edit self) {
   mailbox.serve(Requests, request => @save_and_answer(request))
+  if @journal is some(disk) { disk.sync_count() }
 }
 
 fn Owner.save_and_answer(edit self, request: Request) -> Reply {

@@ -1,5 +1,8 @@
 // These tests run the real main with --data, on a simulated disk.
-import server/scenarios { checkpoint, close, kill, power_loss, send_sigterm, set_disk_fault, start }
+import server/scenarios {
+  checkpoint, close, kill, power_loss, read_file_bytes, remove_file, send_sigterm, set_disk_fault,
+  start, write_file,
+}
 import server/scenarios { read_file, run_command, write_bytes }
 import ./main
 
@@ -100,7 +103,7 @@ test "the ledger comes back after a kill, a power cut or a shutdown" {
 
 // Runs another server on that folder, which has to name it and exit with 1 before it listens.
 fn check_refuses(folder: Str) {
-  result = run_command("--listen 127.0.0.1:8091 --data {folder}")
+  result = run_command("--listen 127.0.0.1:7001 --data {folder}")
   expect result.exit_code == 1 and result.stdout == "" and result.stderr.contains(folder)
 }
 
@@ -166,5 +169,78 @@ test "a write that can't be taken back gets no reply, and stops the server" {
     start([])
     expect send("job", ["STATUS a 1", "COMPLETE b 1 0 0"])
       == List<Text>.filled(2, "OK released partitions=0/0 rows=0/0")
+  })
+}
+
+// ## Damage
+
+const file_names: List<Text> = ["kept/ledger.0", "kept/ledger.1", "kept/ledger.count"]
+
+fn saved_files() -> List<List<u8>?> { file_names.map(name => read_file_bytes(name)) }
+
+fn largest_file() -> Text {
+  file_names.max_by(name => read_file_bytes(name)?.size else 0) else panic("there are three")
+}
+
+fn declare_batches(count: Int) -> List<Text> {
+  send("job", List.filled_by(count, number => "PARTITION b{number} 1 0 {number}"))
+}
+
+fn check_refuses_and_leaves_the_files() {
+  before = saved_files()
+  check_refuses("kept")
+  expect saved_files() == before
+}
+
+type Damage = middle_byte | last_write | lost_end | emptied | removed
+
+test "a damaged log is refused and left alone, even if only its last write is hit" {
+  with_server(() => {
+    _ = declare_batches(1000)
+    if each(false, true) { kill() } else { send_sigterm() }
+
+    name = largest_file()
+    var contents = read_file_bytes(name) else panic("it's there")
+    last = contents.find_bytes("b999") else panic("it has the last batch")
+    damage = each(Damage.all)
+    match damage {
+      :middle_byte => contents[last / 2] ^= 1
+      :last_write => contents[last] ^= 1
+      :lost_end => contents.truncate(last / 2)
+      :emptied | :removed => contents.clear()
+    }
+
+    if damage is :removed { remove_file(name) } else { write_file(name, contents) }
+    check_refuses_and_leaves_the_files()
+  })
+}
+
+test "a folder that has lost both of its logs isn't taken for a new one" {
+  with_server(() => {
+    _ = declare_batches(1)
+    kill()
+    for name in file_names[..2] { remove_file(name) }
+    check_refuses_and_leaves_the_files()
+  })
+}
+
+test "a write that was cut short isn't damage, and nor is a spoiled count" {
+  with_server(() => {
+    _ = declare_batches(2)
+    count = read_file_bytes("kept/ledger.count") else panic("it's there")
+    _ = send("job", ["COMPLETE torn 1 0 0"])
+    kill()
+
+    // This is the folder as it was partway through that last write.
+    name = largest_file()
+    contents = read_file_bytes(name) else panic("it's there")
+    cut = contents.find_bytes("torn") else panic("it has the last batch")
+    write_file(name, contents[..cut])
+    write_file("kept/ledger.count", each(count, count[..5], List.filled(12, u8(1))))
+
+    close("job")
+    start([])
+    expect send("job", ["STATUS b1 1", "STATUS torn 1"])
+      == ["OK open partitions=1/? rows=1/?", "ERR unknown (there's no such version)"]
   })
 }
