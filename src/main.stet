@@ -20,13 +20,14 @@ fn load(folder: Path) -> Owner {
   owner.open(folder) catch e { fail error.other("can't use the data in {folder}: {e}") }
 }
 
-fn listen(address: net.Address) -> Bool {
+fn listen(options: Options) -> Bool {
+  address = options.listen
   listener.serve(
     address.host,
     address.port,
     talk.options,
     port => Console.line("listening on {address.line_with_port(port)}"),
-    connection => talk.handle_connection(edit connection),
+    connection => talk.handle_connection(edit connection, shares_writes: options.data is not none),
     talk.send_goodbye,
   )
 }
@@ -34,7 +35,7 @@ fn listen(address: net.Address) -> Bool {
 fn serve(options: Options) -> Bool {
   with Requests = mailbox.new(), Board = board.new() {
     var keeper = if options.data is some(folder) { load(folder.path()) } else { owner.in_memory() }
-    tasks.cancel_when_with(edit keeper, () => listen(options.listen), lent => lent.run())
+    tasks.cancel_when_with(edit keeper, () => listen(options), lent => lent.run())
   }
 }
 

@@ -3,7 +3,7 @@
 // undo, and a failed save leaves nothing to take back.
 import server/config
 import server/listener { EndReason }
-import server/mailbox
+import server/mailbox { Ticket }
 import ./board { Board }
 import ./changes { Change }
 import ./fields { Name, VersionId }
@@ -16,6 +16,10 @@ import ./replies
 const claim_bytes = 1536
 const version_bytes = 256
 const partition_bytes = 24
+const command_bytes = 2560  // All that one command can add, with what's then set aside for it.
+
+// About how many requests share a write to the disk.
+pub const group_size = 1024
 
 pub type Request =
   | act(VersionId, Action)
@@ -24,13 +28,21 @@ pub type Request =
 
 pub type Reply = lines(Text) | claimed(Bool) | unsaved | out_of_range
 
-pub shared port Requests = mailbox.Mailbox<Request, Reply>
+// Several actions get one reply, with a line for each.
+pub type Call = one(Request) | actions(List<Request>)
+
+pub shared port Requests = mailbox.Mailbox<Call, Reply>
 
 // ## Calls from connections
 
 // Returns the reply to send.
-pub fn act(id: VersionId, action: Action) -> Text {
-  match call(:act(id, action)) {
+pub fn act(id: VersionId, action: Action) -> Text { text_of(call(:one(:act(id, action)))) }
+
+// Runs the actions in order, and returns the replies to send.
+pub fn act_all(take actions: List<Request>) -> Text { text_of(call(:actions(actions))) }
+
+fn text_of(take reply: Reply) -> Text {
+  match take reply {
     :lines(text) => text
     :unsaved => replies.storage
     :claimed(_) | :out_of_range => panic("an action is answered with a line")
@@ -41,7 +53,7 @@ pub fn act(id: VersionId, action: Action) -> Text {
 pub type ClaimOutcome = claimed | none_ready | unsaved
 
 pub fn claim_next(consumer: Name) -> ClaimOutcome {
-  match call(:claim_next(consumer)) {
+  match call(:one(:claim_next(consumer))) {
     :claimed(true) => :claimed
     :claimed(false) => :none_ready
     :unsaved => :unsaved
@@ -51,14 +63,14 @@ pub fn claim_next(consumer: Name) -> ClaimOutcome {
 
 // Returns the lines for the positions `from..to` of the consumer's feed.
 pub fn read_feed(consumer: Name, from: Int, to: Int) -> Text {
-  :lines(text) = call(:read_feed(consumer, from, to)) else panic("those messages exist")
+  :lines(text) = call(:one(:read_feed(consumer, from, to))) else panic("those messages exist")
   text
 }
 
 // A call fails only if this connection is being stopped. The owner may still apply the request, so
 // there's no true reply to give.
-fn call(take request: Request) -> Reply {
-  mailbox.call(Requests, request) catch _ { fail EndReason.aborted }
+fn call(take asked: Call) -> Reply {
+  mailbox.call(Requests, asked) catch _ { fail EndReason.aborted }
 }
 
 // ## The owner
@@ -76,17 +88,78 @@ pub fn open(folder: Path) -> Owner {
 
 // Serves requests until it's canceled.
 pub fn Owner.run(edit self) {
-  mailbox.serve(Requests, request => @save_and_answer(request))
+  while mailbox.receive(Requests) is some((ticket, asked)) {
+    match take asked {
+      :one(request) if @journal is none => Requests.reply(ticket, @answer_in_memory([request]))
+      other => @serve_waiting(ticket, other)
+    }
+  }
+
+  Requests.close()
   if @journal is some(disk) { disk.sync_count() }
 }
 
-fn Owner.save_and_answer(edit self, request: Request) -> Reply {
-  if not has_room(@ledger, request) { return :lines(replies.refusal(:full)) }
-  if edit @journal is some(disk) and would_change(@ledger, request) {
-    if not disk.save([request].filter_map(change_for)) { return :unsaved }
+// With no write to share, a request needn't pay for the lists that a group takes.
+fn Owner.answer_in_memory(edit self, alone: [Request; 1]) -> Reply {
+  if count_that_fit(@ledger, alone) == 0 { return :lines(replies.refusal(:full)) }
+  answer(edit @ledger, alone[0])
+}
+
+// Answers a call along with those behind it, so that they share a write.
+fn Owner.serve_waiting(edit self, first: Ticket, take asked: Call) {
+  var requests = asked.into_requests()
+  var callers: List<(Ticket, Size)> = [(first, requests.size)]
+  while requests.size < group_size and Requests.try_receive() is some((ticket, next)) {
+    more = next.into_requests()
+    callers.push((ticket, more.size))
+    requests.append(more)
   }
 
-  answer(edit @ledger, request)
+  answers = @answer_all(requests)
+  var at = 0
+  for (ticket, count) in callers {
+    Requests.reply(ticket, merged(answers[at..at + count]))
+    at += count
+  }
+}
+
+fn Call.into_requests(take self) -> List<Request> {
+  match take self {
+    :one(request) => [request]
+    :actions(requests) => requests
+  }
+}
+
+fn merged(answers: [Reply]) -> Reply {
+  if answers is [only] { only } else { :lines(answers.map(reply => text_of(reply)).join("")) }
+}
+
+fn Owner.answer_all(edit self, requests: [Request]) -> List<Reply> {
+  var answers = List<Reply>()
+  while answers.size < requests.size {
+    rest = requests[answers.size..]
+    group = rest[..count_that_fit(@ledger, rest)]
+    if group.is_empty() {
+      answers.push(:lines(replies.refusal(:full)))
+      continue
+    }
+
+    is_safe = @save(group)
+    for request in group {
+      may_run = is_safe or not would_change(@ledger, request)
+      answers.push(if may_run { answer(edit @ledger, request) } else { :unsaved })
+    }
+  }
+
+  answers
+}
+
+// Returns whether the requests may be run. Which of them the ledger will refuse isn't known yet, so
+// those are saved too, and a replay refuses them again.
+fn Owner.save(edit self, group: [Request]) -> Bool {
+  edit disk = @journal else return true
+  not group.any(request => would_change(@ledger, request))
+    or disk.save(group.filter_map(change_for))
 }
 
 fn would_change(ledger: Ledger, request: Request) -> Bool {
@@ -230,20 +303,35 @@ fn apply(edit ledger: Ledger, id: VersionId, action: Action) -> Text fails Refus
   replies.status(ledger.status(id))
 }
 
+// How many of the requests, from the first on, the ledger has room for. That's decided before any
+// is saved, so each is taken to add all that it can.
+//
 // Claims are never refused, so that a full ledger can still be emptied. Their memory is set aside
 // here, and so is enough for the table of versions to double. A version's table of partitions
 // doubles when it outgrows a power of two.
-fn has_room(ledger: Ledger, request: Request) -> Bool {
-  :act(id, action) = request else return true
-  if action is :status { return true }
-
+fn count_that_fit(ledger: Ledger, requests: [Request]) -> Size {
   var bytes = ledger.queue_size() * claim_bytes + ledger.size() * version_bytes
-  count = ledger.partition_count(id)
-  if action is :declare(:partition(_, _)) and count.is_power_of_two() {
-    bytes += count * partition_bytes
+  var doubled = Set<VersionId>()
+  for at, request in requests {
+    :act(id, action) = request else continue
+    if action is :status { continue }
+
+    if action is :declare(:partition(_, _)) {
+      count = ledger.partition_count(id)
+      capacity = power_of_two_from(count)
+      if count + at >= capacity and doubled.add(id) { bytes += capacity * partition_bytes }
+    }
+
+    if not config.has_memory_for_growth(bytes) { return at }
+    bytes += command_bytes
   }
 
-  config.has_memory_for_growth(bytes)
+  requests.size
+}
+
+// The least power of two that isn't below the count.
+fn power_of_two_from(count: Size) -> Int {
+  if count <= 1 { 1 } else { 1 << (count - 1).bit_width() }
 }
 
 fn announce_feed(ledger: Ledger, consumer: Name) {

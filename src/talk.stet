@@ -1,12 +1,14 @@
 // Handles one connection: it reads each line, parses it, and sends the reply.
 import net
+import tasks
 import server/listener { Connection, EndReason }
-import ./owner
+import ./owner { Request }
 import ./protocol { Command, ParseError }
 import ./replies
 import ./session { Replaced, Session }
 
 const max_line_size = 1024
+const never_woken = tasks.Notify.new()
 
 pub const options: listener.Options = listener.Options {
   read_timeout: 60s,  // A consumer has no idle timeout, so half a line needs a limit of its own.
@@ -18,11 +20,14 @@ pub const options: listener.Options = listener.Options {
   memory_per_connection: 64 << 10,
 }
 
-pub fn handle_connection(edit connection: Connection) {
-  serve_commands(edit connection) catch Replaced(_) { connection.send("BYE replaced\n") }
+// With `shares_writes`, a producer's commands that arrive together go to the owner together.
+pub fn handle_connection(edit connection: Connection, shares_writes: Bool) {
+  serve_commands(edit connection, shares_writes) catch Replaced(_) {
+    connection.send("BYE replaced\n")
+  }
 }
 
-fn serve_commands(edit connection: Connection) {
+fn serve_commands(edit connection: Connection, shares_writes: Bool) {
   var joined: Session? = none
   loop {
     line = read_line(edit connection, edit joined)
@@ -34,7 +39,7 @@ fn serve_commands(edit connection: Connection) {
       continue
     }
 
-    reply = run_command(edit connection, edit joined, command)
+    reply = run_command(edit connection, edit joined, command, shares_writes)
     connection.send(reply)
   }
 }
@@ -45,8 +50,14 @@ fn read_line(edit connection: Connection, edit joined: Session?) -> List<u8> {
   connection.read_line(max_line_size)
 }
 
-fn run_command(edit connection: Connection, edit joined: Session?, command: Command) -> Text {
+fn run_command(
+  edit connection: Connection,
+  edit joined: Session?,
+  command: Command,
+  shares_writes: Bool,
+) -> Text {
   match command {
+    :act(id, action) if shares_writes => owner.act_all(gather(edit connection, :act(id, action)))
     :act(id, action) => owner.act(id, action)
     :join(consumer, seen) => {
       if joined is not none { return replies.joined }
@@ -65,6 +76,28 @@ fn run_command(edit connection: Connection, edit joined: Session?, command: Comm
       }
     }
   }
+}
+
+// Returns the action along with those that have arrived right behind it.
+fn gather(edit connection: Connection, take first: Request) -> List<Request> {
+  // A read takes only 4 KB, and a wait of no time takes what else has arrived.
+  _ = connection.wait_for(never_woken, 0s, () => false)
+
+  var actions: List<Request> = [first]
+  while actions.size < owner.group_size { actions.push(take_action(edit connection) else break) }
+  actions
+}
+
+// Takes the next line if all of it has arrived, and it's a producer's command with no fault.
+fn take_action(edit connection: Connection) -> Request? {
+  end = try connection.buffered().find('\n')
+  whole = connection.buffered()[..end]
+  line = whole.strip_suffix("\r") else whole
+  if line.size > max_line_size { return none }
+  command = protocol.parse(line) catch _ { return none }
+  :act(id, action) = command else return none
+  connection.skip(end + 1)
+  :act(id, action)
 }
 
 pub fn send_goodbye(socket: net.Conn, reason: EndReason) {

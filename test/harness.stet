@@ -8,21 +8,44 @@ import server/listener { Connection }
 
 fn port() -> net.Port { settings.port("PORT") else panic("PORT isn't set") }
 
-// Runs `script` against a new server, which then has to stop cleanly.
-pub fn with_server<E>(memory_limit: system.Setting, script: fn() fails E) {
+// Starts a server, which keeps its ledger in `folder` if there is one.
+pub fn spawn(memory_limit: system.Setting, folder: Str? = none) -> exec.Child {
   program = Env.get("PROGRAM") else panic("PROGRAM isn't set")
-  command = exec.any_program(program, ["--listen", "127.0.0.1:{port()}"])
-  start = exec.Start {
+  var words: List<Text> = ["--listen", "127.0.0.1:{port()}"]
+  if folder is some(name) { words.append(["--data", name]) }
+  options = exec.Start {
     settings: [exec.EnvVar { name: "STET_MEMORY", value: memory_limit }],
     output: :pipe,
     error: :inherit,
   }
 
-  :started(server) = exec.start(command, start) else panic("the server didn't start")
-  if Exec.stream(server, :output)?.next() is none { panic("the server didn't start") }
+  :started(server) =
+    exec.start(exec.any_program(program, words), options) else panic("the server didn't start")
+  server
+}
 
-  script()
+// Waits for the server to say that it's listening, or to exit.
+pub fn listens(server: exec.Child) -> Bool { Exec.stream(server, :output)?.next() is not none }
+
+pub fn start(memory_limit: system.Setting, folder: Str? = none) -> exec.Child {
+  server = spawn(memory_limit, folder)
+  if not listens(server) { panic("the server didn't start") }
+  server
+}
+
+pub fn stop(server: exec.Child) {
   if exec.stop(server, :term, 10s) is not :exited(0) { panic("the server didn't stop cleanly") }
+}
+
+pub fn kill(server: exec.Child) {
+  if exec.stop(server, :kill, 10s) is not :killed(_) { panic("the server had already stopped") }
+}
+
+// Runs `script` against a new server, which then has to stop cleanly.
+pub fn with_server<E>(memory_limit: system.Setting, script: fn() fails E) {
+  server = start(memory_limit)
+  script()
+  stop(server)
 }
 
 pub type Client { socket: net.Conn, connection: Connection }
