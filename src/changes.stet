@@ -1,6 +1,65 @@
 // The commands that change the ledger, in the form that's saved. Running them again, in order,
 // rebuilds it. So the rules for a saved command can't change without a new case for it here.
 import ./fields { Name, VersionId }
+import ./ledger { Ledger }
 import ./version { Declaration }
 
 pub type Change = declare(VersionId, List<Declaration>) | correct(VersionId) | claim_next(Name)
+
+// About how many commands a snapshot holds in memory at a time.
+pub const piece_size = 1024
+
+// Roughly how many commands it stands for.
+pub fn Change.weight(self) -> Size {
+  if self is :declare(_, declarations) { declarations.size } else { 1 }
+}
+
+// Passes `emit` changes that build this ledger from an empty one, with nothing that was since
+// replaced. A claim takes the oldest version that's ready, so each version is declared only just
+// before it's claimed or corrected, and those that are still ready come after all of that.
+pub fn snapshot(ledger: Ledger, emit: fn(take Change)) {
+  var claims = 0, corrections = 0
+  for id, _ in ledger.versions {
+    if id.number == 1 { continue }
+
+    // Claims and corrections keep their order, since it numbers the consumers' messages.
+    due = ledger.claims_before[corrections]
+    emit_claims(ledger, claims, due, emit)
+    corrected = VersionId { ..id, number: id.number - 1 }
+    if not ledger.claimants.has(corrected) { emit_version(ledger, corrected, emit) }
+    emit(:correct(corrected))
+    (claims, corrections) = (due, corrections + 1)
+  }
+
+  emit_claims(ledger, claims, ledger.claimants.size, emit)
+  for id in ledger.queue {
+    if ledger.stage(id) is :released { emit_version(ledger, id, emit) }
+  }
+
+  for id, version in ledger.versions {
+    if not version.is_released { emit_version(ledger, id, emit) }
+  }
+}
+
+fn emit_claims(ledger: Ledger, from: Int, to: Int, emit: fn(take Change)) {
+  for at in from..to {
+    emit_version(ledger, ledger.claimants.key_at(at), emit)
+    emit(:claim_next(ledger.claimants.value_at(at)))
+  }
+}
+
+// The totals come last, or they could release the version before it has all of its partitions.
+fn emit_version(ledger: Ledger, id: VersionId, emit: fn(take Change)) {
+  version = ledger.versions[id]
+  var piece = List<Declaration>()
+  for number, rows in version.partitions {
+    if piece.size == piece_size { emit(:declare(id, replace(edit piece, []))) }
+    piece.push(:partition(number, rows))
+  }
+
+  if version.declared is some(totals) { piece.push(:complete(totals)) }
+
+  // A first version exists only once something has been declared of it.
+  if piece.is_empty() { piece = [:partition(0, 0), :retract(0)] }
+  emit(:declare(id, piece))
+}

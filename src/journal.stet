@@ -9,12 +9,14 @@ import error
 import io
 import tasks
 import server/wal
-import ./changes { Change }
+import ./changes { Change, piece_size, snapshot }
+import ./ledger { Ledger }
 
 const log_name = "ledger"
 const count_name = "ledger.count"
 const lock_wait = 1s  // A server that has just been killed may not have let go yet.
 
+// Each record of a snapshot has the number of the last save that it includes.
 data Record { number: Size, changes: List<Change> }
 Record is Bytes { is_saved = true }
 
@@ -88,6 +90,26 @@ pub fn Journal.save(edit self, take changes: List<Change>) -> Bool {
   @saves += 1
   @count_file.write_at(0, count_bytes(@saves)) catch e { Log.line("{e}") }
   true
+}
+
+// Replaces the log with a snapshot if it has grown enough. The ledger must have every saved change.
+pub fn Journal.compact(edit self, ledger: Ledger) {
+  number = @saves
+  @log.checkpoint_if_due(put => {
+    var record = Record { number, changes: [] }, weight = 0
+    snapshot(ledger, change => {
+      weight += change.weight()
+      record.changes.push(change)
+      if weight >= piece_size {
+        put(bytes.encode(record))
+        (record.changes, weight) = ([], 0)
+      }
+    })
+
+    put(bytes.encode(record))
+  })
+
+  @stop_if_in_doubt()
 }
 
 pub fn Journal.sync_count(self) {

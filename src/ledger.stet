@@ -7,9 +7,10 @@ import ./fields { Name, VersionId }
 import ./version { Declaration, Totals, Version }
 
 pub type Ledger {
-  versions: Map<VersionId, Version> = Map(),
-  queue: Deque<VersionId> = Deque(),  // Versions to hand out, in the order of their release.
-  claimants: Map<VersionId, Name> = Map(),
+  pub readonly versions: Map<VersionId, Version> = Map(),  // In the order of their creation.
+  pub readonly queue: Deque<VersionId> = Deque(),  // Versions to hand out, in the order of release.
+  pub readonly claimants: Map<VersionId, Name> = Map(),  // In the order of the claims.
+  pub readonly claims_before: List<Size> = [],  // How many claims came before each correction.
   pub readonly feeds: Feeds = Feeds(),
   releases: ProofOnly<List<VersionId>> = proof_only([]),  // Every release so far, oldest first.
 }
@@ -248,6 +249,7 @@ pub fn Ledger.correct(edit self, id: VersionId) -> VersionId {
   if @versions.has(next) { fail Refusal.superseded }
 
   @versions[next] = Version()
+  @claims_before.push(@claimants.size)
   if @claimants.get(id) is some(claimant) { @feeds.post(claimant, :superseded(id)) }
   next
 }
@@ -324,7 +326,7 @@ pub fn Ledger.status(self, id: VersionId) -> Status {
   }
 }
 
-fn Ledger.stage(self, id: VersionId) -> Stage {
+pub fn Ledger.stage(self, id: VersionId) -> Stage {
   version = @versions.get(id) else return :open
   if id.next() is some(next) and @versions.has(next) { return :superseded }
   if @claimants.has(id) { return :claimed }

@@ -121,6 +121,8 @@ fn Owner.serve_waiting(edit self, first: Ticket, take asked: Call) {
     Requests.reply(ticket, merged(answers[at..at + count]))
     at += count
   }
+
+  if edit @journal is some(disk) { disk.compact(@ledger) }
 }
 
 fn Call.into_requests(take self) -> List<Request> {
