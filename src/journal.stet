@@ -32,21 +32,29 @@ pub unique type Journal {
 }
 
 // Passes each saved change to `replay`, oldest first. A missing folder is created.
-pub fn read(folder: Path, replay: fn(Change)) -> Found {
+pub fn read(folder: Path, replay: fn(Change) fails error.Error) -> Found {
   io.make_folders(folder)
   lock = io.lock("{folder}/", wait: lock_wait) catch io.Error { reason: :busy, .. } {
     fail error.other("another server is using it")
   }
 
   confirmed = read_count(folder)
-  var saves = 0
+  var saves = 0, failure: error.Error? = none
   wal.read(folder, log_name, saved => {
+    // To the log, a refused record means damage, so skip the rest after any other failure.
+    if failure is not none { return true }
     record = bytes.try_decode<Record>(saved) else return false
-    for change in record.changes { replay(change) }
+    {
+      for change in record.changes { replay(change) }
+    } catch e {
+      failure = e
+    }
+
     saves = record.number
     true
   }) catch error.Error { cause: :missing, .. } {}
 
+  if failure is some(e) { fail e }
   if saves < confirmed {
     fail error.other("it's damaged: {confirmed} writes were confirmed, and its log has {saves}")
   }

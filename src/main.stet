@@ -2,7 +2,6 @@
 //
 // Hands batches from producers to consumers. README.md describes the protocol.
 import cli
-import error
 import net
 import tasks
 import server/listener
@@ -17,7 +16,10 @@ data Options is cli.Cli {
 }
 
 fn load(folder: Path) -> Owner {
-  owner.open(folder) catch e { fail error.other("can't use the data in {folder}: {e}") }
+  owner.open(folder) catch e {
+    Log.line("can't use the data in {folder}: {e}")
+    tasks.quit(1)
+  }
 }
 
 fn listen(options: Options) -> Bool {

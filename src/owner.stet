@@ -1,6 +1,8 @@
 // The one task that holds the ledger. It applies requests in the order that they arrive. With a
 // journal, it saves each change before it makes it, so the ledger never holds what a crash could
 // undo, and a failed save leaves nothing to take back.
+import error
+import serving
 import server/config
 import server/listener { EndReason }
 import server/mailbox { Ticket }
@@ -16,6 +18,9 @@ import ./replies
 const claim_bytes = 1536
 const version_bytes = 256
 const partition_bytes = 24
+
+// A table can take more than that as it doubles, and a saved ledger that overshot wouldn't open.
+const saved_partition_bytes = 40
 const command_bytes = 2560  // All that one command can add, with what's then set aside for it.
 
 // About how many requests share a write to the disk.
@@ -82,8 +87,21 @@ pub fn in_memory() -> Owner { Owner {} }
 // Loads the ledger that's saved in the folder, and posts its news on the board.
 pub fn open(folder: Path) -> Owner {
   var ledger = Ledger()
-  found = journal.read(folder, change => replay(edit ledger, change))
+  found = journal.read(folder, change => {
+    replay(edit ledger, change)
+    check_fits(0)
+  })
+
+  check_fits(ledger.queue_size() * claim_bytes)
   Owner { ledger, journal: found.open() }
+}
+
+// A ledger and the memory for its claims stop growing at 70% of the limit. The other 5% is so that
+// a full one still opens, however differently it falls in memory.
+fn check_fits(more_bytes: Int) {
+  if serving.lasts_past(75, more_bytes.ceil_div(4096)) {
+    fail error.other("its ledger needs a higher memory limit (STET_MEMORY)")
+  }
 }
 
 // Serves requests until it's canceled.
@@ -101,7 +119,7 @@ pub fn Owner.run(edit self) {
 
 // With no write to share, a request needn't pay for the lists that a group takes.
 fn Owner.answer_in_memory(edit self, alone: [Request; 1]) -> Reply {
-  if count_that_fit(@ledger, alone) == 0 { return :lines(replies.refusal(:full)) }
+  if count_that_fit(@ledger, alone, partition_bytes) == 0 { return :lines(replies.refusal(:full)) }
   answer(edit @ledger, alone[0])
 }
 
@@ -140,7 +158,7 @@ fn Owner.answer_all(edit self, requests: [Request]) -> List<Reply> {
   var answers = List<Reply>()
   while answers.size < requests.size {
     rest = requests[answers.size..]
-    group = rest[..count_that_fit(@ledger, rest)]
+    group = rest[..count_that_fit(@ledger, rest, saved_partition_bytes)]
     if group.is_empty() {
       answers.push(:lines(replies.refusal(:full)))
       continue
@@ -311,7 +329,7 @@ fn apply(edit ledger: Ledger, id: VersionId, action: Action) -> Text fails Refus
 // Claims are never refused, so that a full ledger can still be emptied. Their memory is set aside
 // here, and so is enough for the table of versions to double. A version's table of partitions
 // doubles when it outgrows a power of two.
-fn count_that_fit(ledger: Ledger, requests: [Request]) -> Size {
+fn count_that_fit(ledger: Ledger, requests: [Request], per_partition: Size) -> Size {
   var bytes = ledger.queue_size() * claim_bytes + ledger.size() * version_bytes
   var doubled = Set<VersionId>()
   for at, request in requests {
@@ -321,7 +339,7 @@ fn count_that_fit(ledger: Ledger, requests: [Request]) -> Size {
     if action is :declare(:partition(_, _)) {
       count = ledger.partition_count(id)
       capacity = power_of_two_from(count)
-      if count + at >= capacity and doubled.add(id) { bytes += capacity * partition_bytes }
+      if count + at >= capacity and doubled.add(id) { bytes += capacity * per_partition }
     }
 
     if not config.has_memory_for_growth(bytes) { return at }

@@ -1,6 +1,7 @@
 // Handles one connection: it reads each line, parses it, and sends the reply.
 import net
 import tasks
+import server/config
 import server/listener { Connection, EndReason }
 import ./owner { Request }
 import ./protocol { Command, ParseError }
@@ -80,10 +81,11 @@ fn run_command(
 
 // Returns the action along with those that have arrived right behind it.
 fn gather(edit connection: Connection, take first: Request) -> List<Request> {
+  var actions: List<Request> = [first]
+  if not config.has_memory_for_growth() { return actions }  // The rest is for the connections.
+
   // A read takes only 4 KB, and a wait of no time takes what else has arrived.
   _ = connection.wait_for(never_woken, 0s, () => false)
-
-  var actions: List<Request> = [first]
   while actions.size < owner.group_size { actions.push(take_action(edit connection) else break) }
   actions
 }

@@ -67,3 +67,10 @@ pub fn Client.hears(edit self, expected: Str) {
   line = @receive()
   if line != expected { panic("expected {expected}, but got {line}") }
 }
+
+// Sends one line on a new connection.
+pub fn check_reply(line: Text, expected: Str) {
+  var producer = connect()
+  producer.send([line])
+  producer.hears(expected)
+}

@@ -1,6 +1,6 @@
 // Runs the built server with --data at its largest sizes, on a real disk.
 import io
-import ./harness { Client }
+import ./harness { check_reply }
 
 const lines_per_write = 1000
 const million = 1_000_000
@@ -16,12 +16,6 @@ fn send_all(count: Int, line: fn(Int) -> Text) {
       if not reply.starts_with("OK ") { panic("{reply}") }
     }
   }
-}
-
-fn check_reply(line: Text, expected: Str) {
-  var producer = harness.connect()
-  producer.send([line])
-  producer.hears(expected)
 }
 
 fn check_time(what: Str, since: MonotonicTime, limit: Duration) {
