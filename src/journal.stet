@@ -77,9 +77,11 @@ fn count_bytes(count: Size) -> List<u8> {
 }
 
 // Trims any write that a crash cut short, and makes sure that what was read is on the disk.
-pub fn Found.open(take self) -> Journal {
-  log = wal.open_blocking(@folder, log_name, _ => true)
+// The log is compacted once it has grown by `min_growth` bytes, or by its last snapshot's size.
+pub fn Found.open(take self, min_growth: Size) -> Journal {
+  var log = wal.open_blocking(@folder, log_name, _ => true)
   if not log.is_ok() { fail error.other("there's no room to copy its log") }
+  log.set_checkpoint_size(min_growth)
   count_file = io.open_to_write("{@folder}/{count_name}")
   count_file.write_at(0, count_bytes(@saves))
   count_file.sync()

@@ -15,8 +15,8 @@ data Options is cli.Cli {
   data: cli.File?,      // the folder that keeps the ledger through a restart
 }
 
-fn load(folder: Path) -> Owner {
-  owner.open(folder) catch e {
+fn load(folder: Path, min_log_growth: Size) -> Owner {
+  owner.open(folder, min_log_growth) catch e {
     Log.line("can't use the data in {folder}: {e}")
     tasks.quit(1)
   }
@@ -34,15 +34,23 @@ fn listen(options: Options) -> Bool {
   )
 }
 
-fn serve(options: Options) -> Bool {
+fn serve(options: Options, min_log_growth: Size) -> Bool {
   with Requests = mailbox.new(), Board = board.new() {
-    var keeper = if options.data is some(folder) { load(folder.path()) } else { owner.in_memory() }
+    var keeper = if options.data is some(folder) {
+      load(folder.path(), min_log_growth)
+    } else {
+      owner.in_memory()
+    }
+
     tasks.cancel_when_with(edit keeper, () => listen(options), lent => lent.run())
   }
 }
 
-// The exit code is 2 for a bad option, and 1 for any other failure.
-pub fn main() {
-  has_listened = serve(cli.read<Options>("handoff"))
+// Tests pass a small size, so that a few commands lead to a snapshot.
+pub fn run(min_log_growth: Size) {
+  has_listened = serve(cli.read<Options>("handoff"), min_log_growth)
   if not has_listened { tasks.quit(1) }
 }
+
+// The exit code is 2 for a bad option, and 1 for any other failure.
+pub fn main() { run(min_log_growth: 4 << 20) }

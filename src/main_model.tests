@@ -1,6 +1,6 @@
 // Runs generated steps on the real server and on a plain model of README.md, and compares every
 // line that each client hears.
-import server/scenarios { close, write_bytes }
+import server/scenarios { close, kill, power_loss, start, write_bytes }
 import ./main
 
 with scenarios
@@ -139,23 +139,53 @@ fn Model.disconnect(edit self, who: Int) {
   @line.retain(other => other != who)
 }
 
+fn Model.take_step(edit self, step: Step) {
+  match step {
+    :release(batch) => @release(batch)
+    :correct(batch) => @correct(batch)
+    :wait_in_line(who) => @claim_next(who, will_wait: true)
+    :poll(who) => @claim_next(who, will_wait: false)
+    :connect(who, lost) => @connect(who, lost)
+    :disconnect(who) => @disconnect(who)
+  }
+
+  for who in 0..3 { @hear(who) }
+}
+
 test "every client hears what a plain model says" (steps: Steps) {
   scenarios.run(main.main, settings: ["--listen", "127.0.0.1:8090"], () => {
     var model = Model {}
-    for step in steps {
-      match step {
-        :release(batch) => model.release(batch)
-        :correct(batch) => model.correct(batch)
-        :wait_in_line(who) => model.claim_next(who, will_wait: true)
-        :poll(who) => model.claim_next(who, will_wait: false)
-        :connect(who, lost) => model.connect(who, lost)
-        :disconnect(who) => model.disconnect(who)
-      }
-
-      for who in 0..3 { model.hear(who) }
-    }
+    for step in steps { model.take_step(step) }
 
     // Whoever was away catches up.
+    for who in 0..3 { model.connect(who, 0) }
+  })
+}
+
+// Only the connections and the places in line are lost.
+fn Model.restart(edit self, cuts_power: Bool) {
+  _ = exchange("job", "")
+  if cuts_power { power_loss() } else { kill() }
+  close("job")
+  for who in 0..3 { @disconnect(who) }
+  start([])
+}
+
+fn main_with_frequent_snapshots() -> u8 {
+  main.run(min_log_growth: 1) catch _ { return 2 }
+  0
+}
+
+test "with --data, they hear the same through crashes and snapshots" (steps: Steps, offset: Few) {
+  settings = ["--listen", "127.0.0.1:8090", "--data", "kept"]
+  scenarios.run(main_with_frequent_snapshots, settings: settings, () => {
+    var model = Model {}
+    for at, step in steps {
+      model.take_step(step)
+      if at % 6 == offset { model.restart(cuts_power: at % 12 < 6) }
+    }
+
+    model.restart(cuts_power: true)
     for who in 0..3 { model.connect(who, 0) }
   })
 }

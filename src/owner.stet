@@ -85,7 +85,7 @@ pub unique type Owner { ledger: Ledger = Ledger(), journal: Journal? = none }
 pub fn in_memory() -> Owner { Owner {} }
 
 // Loads the ledger that's saved in the folder, and posts its news on the board.
-pub fn open(folder: Path) -> Owner {
+pub fn open(folder: Path, min_log_growth: Size) -> Owner {
   var ledger = Ledger()
   found = journal.read(folder, change => {
     replay(edit ledger, change)
@@ -93,7 +93,7 @@ pub fn open(folder: Path) -> Owner {
   })
 
   check_fits(ledger.queue_size() * claim_bytes)
-  Owner { ledger, journal: found.open() }
+  Owner { ledger, journal: found.open(min_log_growth) }
 }
 
 // A ledger and the memory for its claims stop growing at 70% of the limit. The other 5% is so that
