@@ -80,7 +80,10 @@ fn count_bytes(count: Size) -> List<u8> {
 // The log is compacted once it has grown by `min_growth` bytes, or by its last snapshot's size.
 pub fn Found.open(take self, min_growth: Size) -> Journal {
   var log = wal.open_blocking(@folder, log_name, _ => true)
-  if not log.is_ok() { fail error.other("there's no room to copy its log") }
+  if not log.is_ok() {
+    fail error.other("the disk is full or failing, so its log can't be copied")
+  }
+
   log.set_checkpoint_size(min_growth)
   count_file = io.open_to_write("{@folder}/{count_name}")
   count_file.write_at(0, count_bytes(@saves))
@@ -90,6 +93,12 @@ pub fn Found.open(take self, min_growth: Size) -> Journal {
 
 // Returns true once the changes are on the disk, or false if no restart will find any of them.
 pub fn Journal.save(edit self, take changes: List<Change>) -> Bool {
+  claim result == (wal.BlockingLog.append returned _)
+  claim if not result { wal.BlockingLog.repair returned true }
+  claim before wal.BlockingLog.append(_, saved) {
+    bytes.try_decode<Record>(saved) is some(record) and record.changes == old changes
+  }
+
   @log.append(bytes.encode(Record { number: @saves + 1, changes })) catch _ {
     @stop_if_in_doubt()
     return false

@@ -108,6 +108,14 @@ pub spec fn Ledger.has_corrected(self, earlier: Ledger, id: VersionId) -> Bool {
   is_superseded(@versions, id) and not is_superseded(earlier.versions, id)
 }
 
+// Whether nothing has happened since `earlier`, though the queue may have been trimmed.
+pub spec fn Ledger.is_same_as(self, earlier: Ledger) -> Bool {
+  identical(@versions, earlier.versions)
+    and identical(@claimants, earlier.claimants)
+    and identical(@feeds, earlier.feeds)
+    and identical(@releases, earlier.releases)
+}
+
 pub table Refusal | reason: Str {
   unknown         | "there's no such version"
   released        | "a released version can't change"
@@ -196,13 +204,12 @@ pub fn Ledger.declare(edit self, id: VersionId, declaration: Declaration) {
 
   claim identical(@claimants, old @claimants) and identical(@feeds, old @feeds)
   claim if fails { identical(self, old self) }
+  claim if not (old self).would_declare(id, declaration) { identical(self, old self) }
 
   if not @versions.has(id) and not may_create(id, declaration) { fail Refusal.unknown }
   edit version = @versions.get_or_insert(id, Version())
-  if version.is_released {
-    if version.agrees_with(declaration) { return }
-    fail Refusal.released
-  }
+  if version.agrees_with(declaration) { return }
+  if version.is_released { fail Refusal.released }
 
   version.declare(declaration)
   if version.is_released {
@@ -242,6 +249,7 @@ pub fn Ledger.correct(edit self, id: VersionId) -> VersionId {
 
   claim identical(@claimants, old @claimants)
   claim if fails { identical(self, old self) }
+  claim succeeds == (old self).would_correct(id)
 
   version = @versions.get(id) else fail Refusal.unknown
   if not version.is_released { fail Refusal.unreleased }
@@ -293,6 +301,7 @@ pub fn Ledger.claim_next(edit self, consumer: Name) -> VersionId? {
   }
 
   claim identical(@versions, old @versions)
+  claim if (old @queue).size == 0 { @is_same_as(old self) }
 
   id = try @next_ready()
   @claimants[id] = consumer

@@ -119,6 +119,9 @@ pub fn Owner.run(edit self) {
 
 // With no write to share, a request needn't pay for the lists that a group takes.
 fn Owner.answer_in_memory(edit self, alone: [Request; 1]) -> Reply {
+  claim never panics
+  claim answer called or identical(@ledger, old @ledger)
+
   if count_that_fit(@ledger, alone, partition_bytes) == 0 { return :lines(replies.refusal(:full)) }
   answer(edit @ledger, alone[0])
 }
@@ -155,6 +158,9 @@ fn merged(answers: [Reply]) -> Reply {
 }
 
 fn Owner.answer_all(edit self, requests: [Request]) -> List<Reply> {
+  claim never panics except [Journal.save]
+  claim result.size == requests.size
+
   var answers = List<Reply>()
   while answers.size < requests.size {
     rest = requests[answers.size..]
@@ -164,22 +170,45 @@ fn Owner.answer_all(edit self, requests: [Request]) -> List<Reply> {
       continue
     }
 
-    is_safe = @save(group)
-    for request in group {
-      may_run = is_safe or not would_change(@ledger, request)
-      answers.push(if may_run { answer(edit @ledger, request) } else { :unsaved })
-    }
+    answers.append(@answer_group(group))
   }
 
   answers
 }
 
-// Returns whether the requests may be run. Which of them the ledger will refuse isn't known yet, so
-// those are saved too, and a replay refuses them again.
+fn Owner.answer_group(edit self, group: [Request]) -> List<Reply> {
+  claim result.size == group.size
+
+  // Nothing is changed, and so nothing new can be said, unless the journal has saved the group.
+  claim before answer(ledger, request) {
+    (old @journal) is none or not would_change(ledger, request) or Journal.save returned true
+  }
+
+  claim if (old @journal) is not none and not (Journal.save returned true) {
+    @ledger.is_same_as(old @ledger)
+  }
+
+  // What's saved is the group's own commands, in order, and then none of them is turned away.
+  claim before Journal.save(_, saved) { saved == group.filter_map(change_for) }
+  claim if Journal.save returned true { not result.has(:unsaved) }
+
+  has_saved = @save(group)
+  var answers = List<Reply>()
+  for request in group {
+    invariant has_saved or @ledger.is_same_as(old @ledger)
+
+    may_run = has_saved or not would_change(@ledger, request)
+    answers.push(if may_run { answer(edit @ledger, request) } else { :unsaved })
+  }
+
+  answers
+}
+
+// Returns whether the requests may make changes. Which of them the ledger will refuse isn't known
+// yet, so those are saved too, and a replay refuses them again.
 fn Owner.save(edit self, group: [Request]) -> Bool {
   edit disk = @journal else return true
-  not group.any(request => would_change(@ledger, request))
-    or disk.save(group.filter_map(change_for))
+  group.any(request => would_change(@ledger, request)) and disk.save(group.filter_map(change_for))
 }
 
 fn would_change(ledger: Ledger, request: Request) -> Bool {
@@ -192,6 +221,10 @@ fn would_change(ledger: Ledger, request: Request) -> Bool {
 }
 
 fn change_for(request: Request) -> Change? {
+  claim every ledger: Ledger {
+    if would_change(ledger, request) { result is not none }
+  }
+
   match request {
     :act(id, :declare(declaration)) => :declare(id, [declaration])
     :act(id, :correct) => :correct(id)
@@ -214,6 +247,9 @@ pub fn replay(edit ledger: Ledger, change: Change) {
 // What this does to the ledger mustn't depend on anything else, or a replay could differ.
 fn answer(edit ledger: Ledger, request: Request) -> Reply {
   claim never panics  // A panic here would end the server, and lose the ledger.
+
+  // A request that goes unsaved, since it would change nothing, really doesn't.
+  claim if not would_change(old ledger, request) { ledger.is_same_as(old ledger) }
 
   // Nothing that was posted is lost, so no request can undo a claim or a notice.
   claim every consumer: Name {
@@ -296,6 +332,7 @@ fn page(ledger: Ledger, consumer: Name, from: Int, to: Int) -> Text {
 
 fn apply(edit ledger: Ledger, id: VersionId, action: Action) -> Text fails Refusal {
   claim if fails or action is :status { identical(ledger, old ledger) }
+  claim if not would_change(old ledger, :act(id, action)) { identical(ledger, old ledger) }
 
   // A producer never hears OK for a change that wasn't made.
   claim if succeeds {
@@ -329,7 +366,10 @@ fn apply(edit ledger: Ledger, id: VersionId, action: Action) -> Text fails Refus
 // Claims are never refused, so that a full ledger can still be emptied. Their memory is set aside
 // here, and so is enough for the table of versions to double. A version's table of partitions
 // doubles when it outgrows a power of two.
-fn count_that_fit(ledger: Ledger, requests: [Request], per_partition: Size) -> Size {
+fn count_that_fit(ledger: Ledger, requests: [Request], per_partition: u8) -> Size {
+  claim never panics
+  claim result <= requests.size
+
   var bytes = ledger.queue_size() * claim_bytes + ledger.size() * version_bytes
   var doubled = Set<VersionId>()
   for at, request in requests {
@@ -339,11 +379,13 @@ fn count_that_fit(ledger: Ledger, requests: [Request], per_partition: Size) -> S
     if action is :declare(:partition(_, _)) {
       count = ledger.partition_count(id)
       capacity = power_of_two_from(count)
-      if count + at >= capacity and doubled.add(id) { bytes += capacity * per_partition }
+      if count + at >= capacity and doubled.add(id) {
+        bytes = bytes.checked_add(capacity * per_partition) else return at
+      }
     }
 
     if not config.has_memory_for_growth(bytes) { return at }
-    bytes += command_bytes
+    bytes = bytes.checked_add(command_bytes) else return at + 1
   }
 
   requests.size
