@@ -2,19 +2,9 @@
 // each of its writes in turn. What they were told then has to hold.
 import tasks
 import server/scenarios { power_loss, start, wait, write_bytes }
-import ./main
+import ./helpers { with_frequent_snapshots }
 
 with scenarios
-
-fn main_with_frequent_snapshots() -> u8 {
-  main.run(min_log_growth: 1) catch _ { return 2 }
-  0
-}
-
-fn with_server(scenario: fn()) {
-  settings = ["--listen", "127.0.0.1:8090", "--data", "kept"]
-  scenarios.run(main_with_frequent_snapshots, settings: settings, scenario)
-}
 
 // Returns the whole lines that come back.
 fn send(connection: Str, lines: [Text]) -> List<Text> {
@@ -54,7 +44,7 @@ fn check_claim(consumer: Str, heard: [Text], feed: [Text]) {
 }
 
 test "whatever fails, all that a client was told is still so" {
-  with_server(() => {
+  with_frequent_snapshots(() => {
     _ = send("setup", ["COMPLETE taken 1 0 0", "COMPLETE ready 1 0 0"])
     _ = send("ann", ["CONSUMER ann 0", "CLAIM"])
     _ = send("bo", ["CONSUMER bo 0"])
@@ -92,8 +82,7 @@ test "whatever fails, all that a client was told is still so" {
 }
 
 test "a start that's cut short, even the first, leaves a folder that opens" {
-  settings = ["--listen", "127.0.0.1:8090", "--data", "kept"]
-  scenarios.run(main_with_frequent_snapshots, autostart: false, settings: settings, () => {
+  with_frequent_snapshots(autostart: false, () => {
     has_data = each(false, true)
     if has_data {
       start([])

@@ -16,7 +16,8 @@ const log_name = "ledger"
 const count_name = "ledger.count"
 const lock_wait = 1s  // A server that has just been killed may not have let go yet.
 
-// Each record of a snapshot has the number of the last save that it includes.
+// A snapshot's last record has the number of the last save that it includes. Its others have 0, so
+// that part of a snapshot can't pass for all of it.
 data Record { number: Size, changes: List<Change> }
 Record is Bytes { is_saved = true }
 
@@ -113,9 +114,9 @@ pub fn Journal.save(edit self, take changes: List<Change>) -> Bool {
 
 // Replaces the log with a snapshot if it has grown enough. The ledger must have every saved change.
 pub fn Journal.compact(edit self, ledger: Ledger) {
-  number = @saves
+  saves = @saves
   @log.checkpoint_if_due(put => {
-    var record = Record { number, changes: [] }, weight = 0
+    var record = Record { number: 0, changes: [] }, weight = 0
     snapshot(ledger, change => {
       weight += change.weight()
       record.changes.push(change)
@@ -125,6 +126,7 @@ pub fn Journal.compact(edit self, ledger: Ledger) {
       }
     })
 
+    record.number = saves
     put(bytes.encode(record))
   })
 

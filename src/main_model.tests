@@ -1,6 +1,7 @@
 // Runs generated steps on the real server and on a plain model of README.md, and compares every
 // line that each client hears.
 import server/scenarios { close, kill, power_loss, start, write_bytes }
+import ./helpers { with_frequent_snapshots }
 import ./main
 
 with scenarios
@@ -171,14 +172,8 @@ fn Model.restart(edit self, cuts_power: Bool) {
   start([])
 }
 
-fn main_with_frequent_snapshots() -> u8 {
-  main.run(min_log_growth: 1) catch _ { return 2 }
-  0
-}
-
 test "with --data, they hear the same through crashes and snapshots" (steps: Steps, offset: Few) {
-  settings = ["--listen", "127.0.0.1:8090", "--data", "kept"]
-  scenarios.run(main_with_frequent_snapshots, settings: settings, () => {
+  with_frequent_snapshots(() => {
     var model = Model {}
     for at, step in steps {
       model.take_step(step)

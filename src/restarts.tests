@@ -5,6 +5,7 @@ import server/scenarios {
 }
 import tasks
 import server/scenarios { read_file, run_command, write_bytes }
+import ./helpers { with_frequent_snapshots }
 import ./main
 
 with scenarios
@@ -268,6 +269,22 @@ test "a damaged log is refused and left alone, even if only its last write is hi
     }
 
     if damage is :removed { remove_file(name) } else { write_file(name, contents) }
+    check_refuses_and_leaves_the_files()
+  })
+}
+
+test "a snapshot that's damaged or has lost its end is refused too" {
+  with_frequent_snapshots(() => {
+    for first in 0..3000 by 1000 {
+      _ = send("job", List.filled_by(1000, at => "COMPLETE b{first + at} 1 0 0"))
+    }
+
+    kill()
+    name = largest_file()
+    var contents = read_file_bytes(name) else panic("it's there")
+    at = contents.find_bytes(each("b500", "b1500", "b2999")) else panic("it has every batch")
+    if each(false, true) { contents[at] ^= 1 } else { contents.truncate(at) }
+    write_file(name, contents)
     check_refuses_and_leaves_the_files()
   })
 }
