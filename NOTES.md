@@ -29,9 +29,11 @@ None.
 - A waiting consumer gets its notices at once, and keeps its place. It loses the place if it disconnects or closes its sending side. Commands that it sends after CLAIM run once the wait is over.
 - A connection that hasn't sent CONSUMER is closed after a minute of silence. A consumer may be silent for as long as it likes, but is dropped if it stops reading: after 30 seconds in a CLAIM, and a minute otherwise.
 - Commands are in upper case, numbers are plain digits, and a line may end in CR LF. Only spaces separate fields, so a field with a tab beside it is invalid. A blank line isn't a command, so it closes the connection. A line that's cut off by a disconnect isn't run.
-- Nothing is ever removed from the ledger. Near the memory limit (`STET_MEMORY`), every producer's command but STATUS gets `ERR full`, even a CORRECT, while claims carry on. With `--data`, only a higher limit makes room. A PARTITION that would double a large version's memory is refused sooner.
+- Nothing is ever removed from the ledger. Near the memory limit (`STET_MEMORY`), every producer's command but STATUS gets `ERR full`, even a CORRECT, while claims carry on. With `--data`, only a higher limit makes room. A PARTITION that would double a large version's memory is refused sooner, and with `--data` sooner still: a million partitions need about 54 MB.
 - There's room for eight connections for each MB of the memory limit, if there are enough file descriptors, and the next gets `BYE busy`. None are kept for producers. One that floods the server or leaves its replies unread can take 200 KB, and a crowd of those can get any connection reset.
-- A shutdown takes at most four seconds. A client that isn't reading by then is reset, perhaps partway through a line.
+- A shutdown takes at most four seconds. A client that isn't reading by then is reset, perhaps partway through a line. With `--data`, a write or a snapshot that's under way finishes first, and holds up every client until it does.
 - While the disk is full, a command that would change nothing gets its usual reply. That covers a STATUS, a repeat, a refusal and a CLAIM with nothing ready. A CLAIM that gets `ERR storage` loses its place in line.
 - If a failed write can't be taken back off the disk, the server stops at once with exit code 1, and closes every connection with no reply.
 - The folder's size follows what the ledger holds, and not the traffic.
+- A memory limit is too low if the saved ledger, with what's set aside for its claims, takes over three quarters of it.
+- A server waits a second for another to let go of the folder, and then refuses to start.

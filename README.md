@@ -1,10 +1,10 @@
 # Batch Handoff Ledger
 A TCP server that hands batches from producers to consumers. It releases a batch once its partitions add up, gives it to one consumer, and tells that consumer if a correction supersedes it.
 
-The ledger is in memory, so a restart empties it. There's no sign-in, so listen only where every client is trusted.
+With `--data FOLDER` the ledger survives a restart. Without it, a restart empties it. There's no sign-in, so listen only where every client is trusted.
 
     stet build
-    tmp/main --listen 127.0.0.1:7000
+    tmp/main --listen 127.0.0.1:7000 --data data
 
 Then, from bash:
 
@@ -51,14 +51,31 @@ Messages can come before or after any reply. Each consumer's are numbered from 1
     BATCH number batch version partitions=P rows=R
     SUPERSEDED number batch version by=N
 
-**Keep the number of the last message that you handled,** and give it as `seen` when you reconnect. You then get each message exactly once, even if it was lost with the connection or fell due while you were away. A lower number replays the later messages. If you get `ERR ahead` for the right number, the server has restarted, so start again from 0.
+**Keep the number of the last message that you handled,** and give it as `seen` when you reconnect. You then get each message exactly once, even if it was lost with the connection or fell due while you were away. A lower number replays the later messages.
+
+`ERR ahead` means that the ledger has fewer messages for that name than you've seen. With `--data`, a restart never causes it. Either the name or the number is wrong, or the server is on another folder or an older backup, so find out which before you go on. Without `--data`, it can also mean that the server has restarted, and then you start again from 0.
 
 Give each worker its own name, since a CONSUMER replaces any connection that has that name.
 
 ### Errors
-`ERR missing FIELD` and `ERR invalid FIELD` name the first field at fault, which is `end` if there are too many. The connection stays open, unless that's `command`, or `line` for one that's too long. The other errors are `unknown`, `released`, `unreleased`, `superseded`, `full`, `anonymous`, `joined` and `ahead`. Each is followed by an explanation in parentheses, and changes nothing.
+`ERR missing FIELD` and `ERR invalid FIELD` name the first field at fault, which is `end` if there are too many. The connection stays open, unless that's `command`, or `line` for one that's too long. The other errors are `unknown`, `released`, `unreleased`, `superseded`, `full`, `storage`, `anonymous`, `joined` and `ahead`. Each is followed by an explanation in parentheses, and changes nothing.
 
 When the server closes a connection, it may first send `BYE idle`, `BYE replaced`, `BYE busy` or `BYE stopping`.
+
+## Keeping the ledger
+With `--data FOLDER`, every change is on the disk before anyone hears of it. The folder is created if it's missing. After a shutdown, a kill or a power cut, the server loads all of it and then prints `listening on`. Connections and places in line aren't kept, so a consumer sends CONSUMER with its usual `seen`, and claims again. A command that got no reply was done wholly or not at all, and STATUS says which.
+
+Commands that arrive together share a write, so send many lines at a time if you need speed.
+
+**A full or failing disk.** A command that can't be saved gets `ERR storage`, and can be sent again once the disk works. If the server can't tell whether a write was saved, it closes every connection with no reply and exits with 1. Start it again, with nothing to repair.
+
+**Refusing to start.** The server names the folder and exits with 1 if it can't use it, another server has it, the ledger is damaged, or `STET_MEMORY` is too low to hold the ledger and its claims. The saved data is left as it was. A start also needs room on the disk for a second copy of the log.
+
+**Damage.** The log is in ledger.0 or ledger.1, and ledger.count says how many writes were confirmed. A log that lacks any of those is refused. A write that was cut short is dropped, and kept in ledger.torn. The limit is that the count is synced only at a start and a shutdown. So after a power cut it can lag, typically by half a minute at most, and damage to the writes that it missed can pass for a write that was cut short. So can damage to the log's end if ledger.count is lost or spoiled too. A folder that's been emptied is taken for a new one.
+
+**Backing up.** Stop the server, copy the whole folder, as with `cp -a data backup`, and start it again. An atomic snapshot of the file system also works, with no stop. Don't copy the files while the server runs. To restore, stop the server and replace the whole folder. That forgets all that happened since the backup: a batch may be handed out again, and a consumer may get `ERR ahead`, or miss new messages that reuse numbers it has seen. So have each consumer replay from 0, and compare.
+
+**Moving to a new build.** Stop the old one, back up the folder, and start the new one on it with the same memory limit or more. It needn't have stopped cleanly. A build that can't read the folder refuses to start, and leaves it alone. The folder holds commands, which a start runs again, so a new build must never change what a saved command does. saved/ records their format, and the compiler rejects a change that couldn't read it.
 
 ## What's proved
 These hold for the ledger (src/ledger.stet, version.stet and feeds.stet), whatever it's asked and in any order:
@@ -70,26 +87,35 @@ These hold for the ledger (src/ledger.stet, version.stet and feeds.stet), whatev
 - The messages of a superseded version's claimant have exactly one notice of it, and there are no other notices. A message is never removed or renumbered.
 - A status has the version's true stage, counts and claimant.
 
-These hold for each request that reaches the task that owns the ledger (src/owner.stet):
+These hold for each request that's run by the task that owns the ledger (src/owner.stet):
 - A declaration or a correction that it accepts has been made. A STATUS or a refused command leaves the ledger as it was.
 - It tells the connections whenever a consumer has new messages, with their true number, and whether any version is ready to claim.
 - Asked for a range of a consumer's messages, it gives each one once, in order, with the number and text that are shown above. A BATCH has the declared counts.
 
+With `--data`, these hold for each group of requests that it has room for (src/owner.stet and journal.stet):
+- It changes the ledger only after the log has confirmed a record of that group's commands, in order. Without that, the ledger is left as it was.
+- If the record was confirmed, none of the group is refused for storage. If the write failed, it goes on only once the log reports that it's sound again.
+
 And for the parser (src/protocol.stet, against the rules in grammar.stet):
 - A line that spells a command gives that command, with those values. Any other line gives an error that names its first field at fault, and whether that's missing or invalid.
 
-No line or request can make any of the three panic, short of running out of memory.
+No line or request can make the ledger, the parser or the owner's work on a request panic, short of running out of memory. That leaves out the journal, and collecting calls and handing back their replies.
 
 ## What's only tested
-The proofs stop at those three parts. Nothing is proved of the connections (src/talk.stet, session.stet and board.stet). So these are only tested:
+The proofs stop at those parts. Nothing is proved of the connections (src/talk.stet, session.stet and board.stet). So these are only tested:
 - Splitting input into lines, the limit on their size, and passing each command and its reply between the connection and the owner.
 - Waking consumers and getting their messages to them, once each, through races, lost or replaced connections and slow readers.
 - That the consumer who has waited longest is served first.
 - The text of `OK` and `ERR` replies, timeouts and shutdown.
 - That a command stays quick on a batch of a million partitions.
 - That the owner accepts every command that the ledger would, until it's full. That a full ledger can still be emptied, even with every connection in use.
+- That a restart brings back the same ledger, from the log or a snapshot, and so that the rules above hold across restarts. That a change which got `ERR storage` doesn't come back.
+- Gathering commands into groups, and that a group's `ERR full` changes nothing.
+- Refusing a damaged or busy folder, opening a full ledger, the folder's size, and the speed of saving and loading.
 
-src/main_model.tests compares what clients hear with a plain model, and races.tests runs producers and consumers at the same time.
+src/main_model.tests compares what clients hear with a plain model, with and without restarts, and races.tests runs producers and consumers at the same time. crashes.tests does that while the server is killed, loses power or has its disk fail.
 
 ## The code
 src/talk.stet handles a connection, with protocol.stet to parse its lines and replies.stet to word the answers. It passes commands to the one task in owner.stet, which holds the ledger. That task posts its news in board.stet, which wakes the consumers' connections in session.stet.
+
+With `--data`, the owner saves each group of commands through journal.stet before it runs them. changes.stet has their saved form, and writes a whole ledger as commands, for the snapshots that keep the log short.
