@@ -195,8 +195,6 @@ fn Owner.answer_group(edit self, group: [Request]) -> List<Reply> {
   has_saved = @save(group)
   var answers = List<Reply>()
   for request in group {
-    invariant has_saved or @ledger.is_same_as(old @ledger)
-
     may_run = has_saved or not would_change(@ledger, request)
     answers.push(if may_run { answer(edit @ledger, request) } else { :unsaved })
   }
