@@ -63,7 +63,7 @@ Give each worker its own name, since a CONSUMER replaces any connection that has
 When the server closes a connection, it may first send `BYE idle`, `BYE replaced`, `BYE busy` or `BYE stopping`.
 
 ## Keeping the ledger
-With `--data FOLDER`, every change is on the disk before anyone hears of it. The folder is created if it's missing. After a shutdown, a kill or a power cut, the server loads all of it and then prints `listening on`. Connections and places in line aren't kept, so a consumer sends CONSUMER with its usual `seen`, and claims again. A command that got no reply was done wholly or not at all, and STATUS says which.
+With `--data FOLDER`, every change is on the disk before anyone hears of it. The folder is created if it's missing. After a shutdown, a kill or a power cut, the server loads all of it and then prints `listening on`. Connections and places in line aren't kept, so a consumer sends CONSUMER with its usual `seen`, and claims again. A command that got no reply was done wholly or not at all, and STATUS or the consumer's messages say which.
 
 Commands that arrive together share a write, so send many lines at a time if you need speed.
 

@@ -223,6 +223,13 @@ fn change_for(request: Request) -> Change? {
     if would_change(ledger, request) { result is not none }
   }
 
+  claim match result {
+    some(:declare(id, saved)) => saved.size == 1 and request == :act(id, :declare(saved[0]))
+    some(:correct(id)) => request == :act(id, :correct)
+    some(:claim_next(consumer)) => request == :claim_next(consumer)
+    none => true
+  }
+
   match request {
     :act(id, :declare(declaration)) => :declare(id, [declaration])
     :act(id, :correct) => :correct(id)
