@@ -25,7 +25,8 @@ fn feed_of(consumer: Str) -> List<Text> {
 
 // A command that was answered is done unless it was refused. Those that weren't are done up to some
 // point, and no further.
-fn check_outcomes(replies: [Text], done: [Bool]) {
+fn check_outcomes(heard: [Text], done: [Bool]) {
+  replies = if heard.last() == "BYE stopping" { heard[..heard.size - 1] } else { heard }
   for at, reply in replies {
     expect reply.starts_with("OK ") or reply.starts_with("ERR storage ")
     expect done[at] == reply.starts_with("OK ")
@@ -94,6 +95,7 @@ test "a start that's cut short, even the first, leaves a folder that opens" {
       wait(20s)  // A simulation runs tasks late, so it may not be listening yet.
     })
 
+    start([])  // The server may rightly have exited, as when it was refused its port.
     expect status("a").starts_with(if has_data { "OK released " } else { "ERR unknown " })
   })
 }
