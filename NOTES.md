@@ -1,7 +1,7 @@
 # Notes
 
 ## Open questions
-None.
+- Should a DISCARD of version 2 or later make that version unknown? It doesn't, since that would undo the correction that created it, and break rules 5 and 7. It leaves the version as CORRECT did, open and empty, which is what the server knew of it before its first declaration.
 
 ## What must always hold
 1. I'm never handed a batch unless every partition has arrived, and their rows add up to the declared total.
@@ -15,6 +15,8 @@ None.
 9. A command that gets `ERR storage` has changed nothing, then or after a restart.
 10. The server never starts with an empty or older ledger in place of a damaged one, and a start that's refused leaves the saved data as it was.
 11. A ledger opens under the memory limit that it was written under, and all of it can be claimed.
+12. Nothing that was declared of a version before its discard counts toward its release afterwards.
+13. A DISCARD that's refused changes nothing.
 
 ## Other rules
 - A partition whose number is at or past the declared count holds its version back, even if the others add up.
@@ -22,14 +24,16 @@ None.
 - Of two corrections of one version, the first wins. The second gets `ERR superseded`, even if it's a retry of the first.
 - A correction tells only the claimant of that version. If Ann claimed version 1 and Bo version 2, correcting version 2 tells only Bo.
 - A notice is due at the correction, and not when the new version is released. A version that's corrected before anyone claims it is never handed out.
-- There's no sign-in. Anyone who can reach the port may declare, correct, and use any consumer's name.
+- A DISCARD never undoes a correction. The corrected version stays superseded, and the new one is left open and empty, so another DISCARD of it gets `OK discarded` too.
+- The server can't tell one run from another. A declaration that arrives after a DISCARD counts, even if the failed run sent it, and a DISCARD that's sent again throws away what the rerun has declared.
+- There's no sign-in. Anyone who can reach the port may declare, discard, correct, and use any consumer's name.
 - Of two connections with one name, the one whose CONSUMER is read last keeps it, even if it was opened first. The other hears `BYE replaced`, and no message is lost.
 - A client has to read its replies as it goes. After about 11,000 unread ones the server stops reading, and a minute later it resets the connection, with the rest not run.
 - A claim never expires. If its consumer is gone for good, someone can connect under that name, or a producer can correct the batch.
 - A waiting consumer gets its notices at once, and keeps its place. It loses the place if it disconnects or closes its sending side. Commands that it sends after CLAIM run once the wait is over.
 - A connection that hasn't sent CONSUMER is closed after a minute of silence. A consumer may be silent for as long as it likes, but is dropped if it stops reading: after 30 seconds in a CLAIM, and a minute otherwise.
 - Commands are in upper case, numbers are plain digits, and a line may end in CR LF. Only spaces separate fields, so a field with a tab beside it is invalid. A blank line isn't a command, so it closes the connection. A line that's cut off by a disconnect isn't run.
-- Nothing is ever removed from the ledger. Near the memory limit (`STET_MEMORY`), every producer's command but STATUS gets `ERR full`, even a CORRECT, while claims carry on. With `--data`, only a higher limit makes room. A PARTITION that would double a large version's memory is refused sooner, and with `--data` sooner still: a million partitions need about 54 MB.
+- A released version is never removed from the ledger. Near the memory limit (`STET_MEMORY`), every producer's command but STATUS and DISCARD gets `ERR full`, even a CORRECT, while claims carry on. A DISCARD makes room, and so does a higher limit. A PARTITION that would double a large version's memory is refused sooner, and with `--data` sooner still: a million partitions need about 54 MB.
 - There's room for eight connections for each MB of the memory limit, if there are enough file descriptors, and the next gets `BYE busy`. None are kept for producers. One that floods the server or leaves its replies unread can take 200 KB, and a crowd of those can get any connection reset.
 - A shutdown takes at most four seconds. A client that isn't reading by then is reset, perhaps partway through a line. With `--data`, a write or a snapshot that's under way finishes first, and holds up every client until it does.
 - While the disk is full, a command that would change nothing gets its usual reply. That covers a STATUS, a repeat, a refusal and a CLAIM with nothing ready. A CLAIM that gets `ERR storage` loses its place in line.
