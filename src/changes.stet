@@ -18,17 +18,12 @@ pub fn Change.weight(self) -> Size {
 // replaced. A claim takes the oldest version that's ready, so each version is declared only just
 // before it's claimed or corrected, and those that are still ready come after all of that.
 pub fn snapshot(ledger: Ledger, emit: fn(take Change)) {
-  var claims = 0, corrections = 0
-  for id, _ in ledger.versions {
-    if id.number == 1 { continue }
-
-    // Claims and corrections keep their order, since it numbers the consumers' messages.
-    due = ledger.claims_before[corrections]
-    emit_claims(ledger, claims, due, emit)
-    corrected = VersionId { ..id, number: id.number - 1 }
-    if not ledger.claimants.has(corrected) { emit_version(ledger, corrected, emit) }
-    emit(:correct(corrected))
-    (claims, corrections) = (due, corrections + 1)
+  // Claims and notices keep their order, since it numbers the consumers' messages.
+  var claims = 0
+  for notice in ledger.notices {
+    emit_claims(ledger, claims, notice.claims_before, emit)
+    emit(:correct(ledger.claimants.key_at(notice.claim_at)))
+    claims = notice.claims_before
   }
 
   emit_claims(ledger, claims, ledger.claimants.size, emit)
@@ -48,8 +43,22 @@ fn emit_claims(ledger: Ledger, from: Int, to: Int, emit: fn(take Change)) {
   }
 }
 
-// The totals come last, or they could release the version before it has all of its partitions.
+// Versions that were corrected before anyone claimed them have no notice to place them, so they
+// come just before the one that they led to.
 fn emit_version(ledger: Ledger, id: VersionId, emit: fn(take Change)) {
+  var first = id.number
+  while first > 1 and not ledger.claimants.has(VersionId { ..id, number: first - 1 }) { first -= 1 }
+  for number in first..id.number {
+    unclaimed = VersionId { ..id, number }
+    emit_declarations(ledger, unclaimed, emit)
+    emit(:correct(unclaimed))
+  }
+
+  emit_declarations(ledger, id, emit)
+}
+
+// The totals come last, or they could release the version before it has all of its partitions.
+fn emit_declarations(ledger: Ledger, id: VersionId, emit: fn(take Change)) {
   version = ledger.versions[id]
   var piece = List<Declaration>()
   for number, rows in version.partitions {

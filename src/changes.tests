@@ -62,6 +62,17 @@ test "a version whose only partition was retracted still exists" {
   check_same(rebuilt(ledger), ledger)
 }
 
+test "a batch's versions come back, whichever of them were claimed" (is_claimed: [Bool; 5]) {
+  var ledger = Ledger(), id = copy orders
+  for was_claimed in is_claimed {
+    ledger.declare(id, :complete(Totals { partitions: 0, rows: 0 }))
+    if was_claimed { _ = ledger.claim_next("ann") }
+    check_same(rebuilt(ledger), ledger)
+    id = ledger.correct(id)
+    check_same(rebuilt(ledger), ledger)
+  }
+}
+
 test "a large version is saved in pieces, and one with a partition too many stays held back" {
   count = each(piece_size - 1, piece_size, piece_size + 1, 2 * piece_size)
   var ledger = Ledger()

@@ -6,11 +6,14 @@ import ./feeds { Feeds, Message }
 import ./fields { Name, VersionId }
 import ./version { Declaration, Totals, Version }
 
+// The correction of a claimed version: that claim's position, and how many there had been by then.
+pub data Notice { claim_at: Size, claims_before: Size }
+
 pub type Ledger {
-  pub readonly versions: Map<VersionId, Version> = Map(),  // In the order of their creation.
+  pub readonly versions: Map<VersionId, Version> = Map(),
   pub readonly queue: Deque<VersionId> = Deque(),  // Versions to hand out, in the order of release.
   pub readonly claimants: Map<VersionId, Name> = Map(),  // In the order of the claims.
-  pub readonly claims_before: List<Size> = [],  // How many claims came before each correction.
+  pub readonly notices: List<Notice> = [],  // In the order of the corrections.
   pub readonly feeds: Feeds = Feeds(),
   releases: ProofOnly<List<VersionId>> = proof_only([]),  // Every release so far, oldest first.
 }
@@ -257,8 +260,11 @@ pub fn Ledger.correct(edit self, id: VersionId) -> VersionId {
   if @versions.has(next) { fail Refusal.superseded }
 
   @versions[next] = Version()
-  @claims_before.push(@claimants.size)
-  if @claimants.get(id) is some(claimant) { @feeds.post(claimant, :superseded(id)) }
+  if @claimants.position(id) is some(claim_at) {
+    @notices.push(Notice { claim_at, claims_before: @claimants.size })
+    @feeds.post(@claimants.value_at(claim_at), :superseded(id))
+  }
+
   next
 }
 
