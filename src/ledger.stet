@@ -185,6 +185,11 @@ pub fn Ledger.would_correct(self, id: VersionId) -> Bool {
   @stage(id) is :released | :claimed and id.next() is not none
 }
 
+pub fn Ledger.would_discard(self, id: VersionId) -> Bool {
+  version = @versions.get(id) else return false
+  not version.is_released and (id.number == 1 or not version.is_blank())
+}
+
 // A batch's first PARTITION or COMPLETE creates its version 1. Only `correct` creates others.
 fn may_create(id: VersionId, declaration: Declaration) -> Bool {
   id.number == 1 and declaration is not :retract(_)
@@ -218,6 +223,18 @@ pub fn Ledger.declare(edit self, id: VersionId, declaration: Declaration) {
   if version.is_released {
     @queue.push_back(id)
     @releases = proof_only(@releases + [id])
+  }
+}
+
+// Forgets all that was declared of a version that hasn't been released.
+pub fn Ledger.discard(edit self, id: VersionId) {
+  version = @versions.get(id) else fail Refusal.unknown
+  if version.is_released { fail Refusal.released }
+
+  if id.number == 1 {
+    @versions.swap_remove(id)
+  } else if not version.is_blank() {
+    @versions[id] = Version()  // It has to stay, since it's what supersedes the one before.
   }
 }
 

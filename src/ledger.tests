@@ -126,6 +126,45 @@ test "a declaration can't supersede a version" {
   expect ledger.claim_next("ann") == orders
 }
 
+// Left in place, the first run's partition 1 and totals would release the rerun at its first step.
+test "nothing from before a discard counts toward a release" {
+  var ledger = Ledger(), id = copy orders
+  if each(false, true) {
+    ledger.release(orders)
+    id = ledger.correct(orders)
+  }
+
+  ledger.declare(id, :partition(1, 5))
+  ledger.declare(id, complete(2, 10))
+  ledger.discard(id)
+  ledger.declare(id, :partition(0, 5))
+  expect ledger.status(id) is Status { stage: :open, partitions: 1, rows: 5, declared: none, .. }
+  ledger.declare(id, complete(2, 10))
+  expect ledger.claim_next("ann") is none
+
+  ledger.declare(id, :partition(1, 5))
+  expect ledger.claim_next("ann") == id
+}
+
+test "a discard doesn't undo a correction" {
+  var ledger = Ledger()
+  ledger.release(orders)
+  is_claimed = each(false, true)
+  if is_claimed { _ = ledger.claim_next("ann") }
+  second = ledger.correct(orders)
+  corrected = copy ledger
+
+  ledger.declare(second, complete(1, 5))
+  for _ in 0..2 {
+    ledger.discard(second)
+    expect ledger.versions == corrected.versions and ledger.feeds == corrected.feeds
+  }
+
+  expect ledger.discard(orders) fails :released
+  expect ledger.correct(orders) fails :superseded
+  expect ledger.claim_next("bo") is none
+}
+
 // ## A plain model, written from the spec
 
 type Few = Int where 0 <= it <= 2  // With so few values, random steps often meet.
@@ -135,6 +174,7 @@ type Step =
   | write(Target, partition: Few, rows: Few)
   | finish(Target, partitions: Few, rows: Few)
   | retract(Target, partition: Few)
+  | discard(Target)
   | correct(Target)
   | claim_next(consumer: Few)
 
@@ -180,6 +220,15 @@ fn Model.change(edit self, id: VersionId, make_edit: fn(edit Sheet)) -> Bool {
   true
 }
 
+// What's left is what there was before the first declaration: nothing, unless a correction made it.
+fn Model.discard(edit self, id: VersionId) -> Bool {
+  sheet = @sheets.get(id) else return false
+  if sheet.is_whole() { return false }
+  @sheets.retain((other, _) => other != id)
+  if id.number > 1 { @sheets[id] = Sheet {} }
+  true
+}
+
 fn Model.correct(edit self, id: VersionId) -> Bool {
   edit sheet = @sheets.get(id) else return false
   if not sheet.is_whole() or sheet.is_corrected { return false }
@@ -208,6 +257,7 @@ fn Model.accepts(edit self, step: Step) -> Bool {
     :finish(to, count, rows) => @change(to.id(), sheet => { sheet.totals = (count, rows) })
     :retract(to, at) =>
       @sheets.has(to.id()) and @change(to.id(), sheet => { sheet.rows[at] = none })
+    :discard(to) => @discard(to.id())
     :correct(to) => @correct(to.id())
     :claim_next(consumer) => @claim_next(consumer)
   }
@@ -219,6 +269,7 @@ fn Ledger.accepts(edit self, step: Step) -> Bool {
       :write(to, at, rows) => @declare(to.id(), :partition(at, rows))
       :finish(to, count, rows) => @declare(to.id(), complete(count, rows))
       :retract(to, at) => @declare(to.id(), :retract(at))
+      :discard(to) => @discard(to.id())
       :correct(to) => _ = @correct(to.id())
       :claim_next(consumer) => return @claim_next("c{consumer}") is not none
     }
@@ -242,6 +293,7 @@ fn compare_with_model(steps: [Step]) {
   for step in steps {
     expect ledger.accepts(step) == model.accepts(step)
     for consumer, feed in model.feeds { expect ledger.feeds.of("c{consumer}") == feed }
+    expect ledger.size() == model.sheets.size
     for id, sheet in model.sheets {
       status = ledger.status(id)
       expect status.stage == sheet.stage()
@@ -260,14 +312,15 @@ test "the ledger agrees with a plain model" (steps: List<Step>) { compare_with_m
 // claim, so a long queue builds up, with corrected versions in the middle of it.
 test "it also agrees over a long run of many batches" (seed: u64) {
   var rng = random.new(seed), steps = List<Step>()
-  for _ in 0..200 {
+  for _ in 0..240 {
     target = Target.another(u8(rng.below(24)), rng.below(3))
-    steps.push(match rng.below(12) {
+    steps.push(match rng.below(14) {
       0 => :write(target, 0, rng.below(2))
       1 => :finish(target, 1, 1)
       2 => :retract(target, 0)
       3..=5 => :correct(target)
       6 => :claim_next(rng.below(3))
+      7 | 8 => :discard(target)
       else => :finish(target, 0, 0)
     })
   }

@@ -30,7 +30,7 @@ spec fn adds_up(partitions: Map<Partition, Rows>, totals: Totals) -> Bool {
   none_missing and none_extra and partitions.values().sum() == totals.rows
 }
 
-pub spec fn Version.is_blank(self) -> Bool { @partitions.size == 0 and @declared is none }
+pub fn Version.is_blank(self) -> Bool { @partitions.size == 0 and @declared is none }
 
 // Whether this is `before` with the declaration recorded, and nothing else changed.
 pub spec fn Version.records(self, before: Version, declaration: Declaration) -> Bool {
