@@ -4,7 +4,11 @@ import ./fields { Name, VersionId }
 import ./ledger { Ledger }
 import ./version { Declaration }
 
-pub type Change = declare(VersionId, List<Declaration>) | correct(VersionId) | claim_next(Name)
+pub type Change =
+  | declare(VersionId, List<Declaration>)
+  | correct(VersionId)
+  | claim_next(Name)
+  | discard(VersionId)
 
 // About how many commands a snapshot holds in memory at a time.
 pub const piece_size = 1024

@@ -29,12 +29,13 @@ fn check_same(left: Ledger, right: Ledger) {
 // With so few names and numbers, these often meet.
 fn random_change(edit rng: random.Rng) -> Change {
   id = VersionId { batch: "b{rng.below(12)}", number: 1 + rng.below(4) }
-  match rng.below(16) {
+  match rng.below(19) {
     0 | 1 => :declare(id, [:partition(rng.below(2), rng.below(2))])
     2 | 3 => :declare(id, [:complete(Totals { partitions: 1, rows: 1 })])
     4 | 5 => :declare(id, [:retract(rng.below(2))])
     6..=9 => :correct(id)
     10 | 11 => :claim_next("c{rng.below(3)}")
+    12..=14 => :discard(id)
     else => :declare(id, [:complete(Totals { partitions: 0, rows: 0 })])
   }
 }
@@ -42,7 +43,7 @@ fn random_change(edit rng: random.Rng) -> Change {
 test "a ledger that's rebuilt from snapshots keeps pace with one that never is" (seed: u64) {
   var rng = random.new(seed), steady = Ledger(), restarted = Ledger()
   for _ in 0..12 {
-    for _ in 0..25 {
+    for _ in 0..30 {
       change = random_change(edit rng)
       owner.replay(edit steady, change)
       owner.replay(edit restarted, change)

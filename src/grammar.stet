@@ -34,7 +34,7 @@ spec fn first_fault(words: [List<u8>]) -> ParseError? {
     "COMPLETE" =>
       in_id else fault(words, 3, :partitions) else fault(words, 4, :rows) else extra(words, 5)
     "RETRACT" => in_id else fault(words, 3, :partition) else extra(words, 4)
-    "CORRECT" | "STATUS" => in_id else extra(words, 3)
+    "DISCARD" | "CORRECT" | "STATUS" => in_id else extra(words, 3)
     "CONSUMER" => fault(words, 1, :consumer) else fault(words, 2, :seen) else extra(words, 3)
     "CLAIM" if words.size == 1 => none
     "CLAIM" => fault(words, 1, :seconds) else extra(words, 2)
@@ -81,6 +81,7 @@ spec fn spelling(action: Action) -> ([u8], [Int]) {
     :declare(:partition(number, rows)) => ("PARTITION", [number, rows])
     :declare(:complete(totals)) => ("COMPLETE", [totals.partitions, totals.rows])
     :declare(:retract(number)) => ("RETRACT", [number])
+    :discard => ("DISCARD", [])
     :correct => ("CORRECT", [])
     :status => ("STATUS", [])
   }

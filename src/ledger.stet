@@ -106,6 +106,14 @@ pub spec fn Ledger.has_recorded(
   @versions.get(id) is some(after) and after.records(before, declaration)
 }
 
+// Whether no more is known of that version than before its first declaration.
+pub spec fn Ledger.has_forgotten(self, id: VersionId) -> Bool {
+  match @versions.get(id) {
+    some(version) => id.number > 1 and version.is_blank()
+    none => id.number == 1
+  }
+}
+
 // Whether that version has been superseded since `earlier`.
 pub spec fn Ledger.has_corrected(self, earlier: Ledger, id: VersionId) -> Bool {
   is_superseded(@versions, id) and not is_superseded(earlier.versions, id)

@@ -49,6 +49,17 @@ test "a batch is released once separate jobs' partitions add up" {
   })
 }
 
+test "a rerun starts from nothing once the failed run is discarded, on any connection" {
+  with_server(() => {
+    _ = send("job", List.filled_by(200, at => "PARTITION orders 1 {at} 1").join("\n"))
+    join("ann")
+    expect send(each("job", "lead", "ann"), "DISCARD orders 1") == ["OK discarded"]
+    expect send("job", "COMPLETE orders 1 160 160") == ["OK waiting partitions=0/160 rows=0/160"]
+    expect send("job", List.filled_by(160, at => "PARTITION orders 1 {at} 1").join("\n")).last()
+      == "OK released partitions=160/160 rows=160/160"
+  })
+}
+
 // ## Consumers
 
 test "a released batch goes to one consumer" {

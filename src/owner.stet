@@ -212,6 +212,7 @@ fn Owner.save(edit self, group: [Request]) -> Bool {
 fn would_change(ledger: Ledger, request: Request) -> Bool {
   match request {
     :act(id, :declare(declaration)) => ledger.would_declare(id, declaration)
+    :act(id, :discard) => ledger.would_discard(id)
     :act(id, :correct) => ledger.would_correct(id)
     :claim_next(_) => ledger.queue_size() > 0
     :act(_, :status) | :read_feed(_, _, _) => false
@@ -225,6 +226,7 @@ fn change_for(request: Request) -> Change? {
 
   claim match result {
     some(:declare(id, saved)) => saved.size == 1 and request == :act(id, :declare(saved[0]))
+    some(:discard(id)) => request == :act(id, :discard)
     some(:correct(id)) => request == :act(id, :correct)
     some(:claim_next(consumer)) => request == :claim_next(consumer)
     none => true
@@ -232,6 +234,7 @@ fn change_for(request: Request) -> Change? {
 
   match request {
     :act(id, :declare(declaration)) => :declare(id, [declaration])
+    :act(id, :discard) => :discard(id)
     :act(id, :correct) => :correct(id)
     :claim_next(consumer) => :claim_next(consumer)
     :act(_, :status) | :read_feed(_, _, _) => none
@@ -244,6 +247,7 @@ pub fn replay(edit ledger: Ledger, change: Change) {
     :declare(id, declarations) => for declaration in declarations {
       _ = answer(edit ledger, :act(id, :declare(declaration)))
     }
+    :discard(id) => _ = answer(edit ledger, :act(id, :discard))
     :correct(id) => _ = answer(edit ledger, :act(id, :correct))
     :claim_next(consumer) => _ = answer(edit ledger, :claim_next(consumer))
   }
@@ -343,6 +347,7 @@ fn apply(edit ledger: Ledger, id: VersionId, action: Action) -> Text fails Refus
   claim if succeeds {
     match action {
       :declare(declaration) => ledger.has_recorded(old ledger, id, declaration)
+      :discard => ledger.has_forgotten(id)
       :correct => ledger.has_corrected(old ledger, id)
       :status => true
     }
@@ -354,6 +359,10 @@ fn apply(edit ledger: Ledger, id: VersionId, action: Action) -> Text fails Refus
 
   match action {
     :declare(declaration) => ledger.declare(id, declaration)
+    :discard => {
+      ledger.discard(id)
+      return "OK discarded\n"
+    }
     :correct => {
       next = ledger.correct(id)
       if ledger.status(id).claimant is some(claimant) { announce_feed(ledger, claimant) }
@@ -379,7 +388,7 @@ fn count_that_fit(ledger: Ledger, requests: [Request], per_partition: u8) -> Siz
   var doubled = Set<VersionId>()
   for at, request in requests {
     :act(id, action) = request else continue
-    if action is :status { continue }
+    if action is :status | :discard { continue }
 
     if action is :declare(:partition(_, _)) {
       count = ledger.partition_count(id)

@@ -12,10 +12,10 @@ pub type Command =
   | join(consumer: Name, seen: Int)
   | claim_next(timeout: Duration)
 
-pub type Action = declare(Declaration) | correct | status
+pub type Action = declare(Declaration) | discard | correct | status
 
 pub table Field | expected: Text {
-  command       | "PARTITION, COMPLETE, RETRACT, CORRECT, STATUS, CONSUMER or CLAIM"
+  command       | "PARTITION, COMPLETE, RETRACT, DISCARD, CORRECT, STATUS, CONSUMER or CLAIM"
   batch         | "1 to {max_name_size} printable ASCII characters"
   version       | "a number from 1 to {max_version}"
   partition     | "a number from 0 to {max_partitions - 1}"
@@ -41,6 +41,7 @@ pub fn parse(line: [u8]) -> Command fails ParseError {
     "PARTITION" => :act(words.version_id(), :declare(:partition(words.partition(), words.rows())))
     "COMPLETE" => :act(words.version_id(), :declare(:complete(words.totals())))
     "RETRACT" => :act(words.version_id(), :declare(:retract(words.partition())))
+    "DISCARD" => :act(words.version_id(), :discard)
     "CORRECT" => :act(words.version_id(), :correct)
     "STATUS" => :act(words.version_id(), :status)
     "CONSUMER" => :join(words.name(:consumer), words.number(:seen))

@@ -12,6 +12,7 @@ expect parse("COMPLETE orders 1 1000000 600")
   == declare(:complete(Totals { partitions: 1_000_000, rows: 600 }))
 
 expect parse("RETRACT orders 1 7") == declare(:retract(7))
+expect parse("DISCARD orders 1") == :act(orders, :discard)
 expect parse("CORRECT orders 1") == :act(orders, :correct)
 expect parse("STATUS orders 1") == :act(orders, :status)
 expect parse("CONSUMER ann 3") == :join("ann", 3)
@@ -43,6 +44,7 @@ const samples: List<(Text, List<Field>)> = [
   ("PARTITION orders 1 0 250", [:command, :batch, :version, :partition, :rows]),
   ("COMPLETE orders 1 2 600", [:command, :batch, :version, :partitions, :rows]),
   ("RETRACT orders 1 0", [:command, :batch, :version, :partition]),
+  ("DISCARD orders 1", [:command, :batch, :version]),
   ("CORRECT orders 1", [:command, :batch, :version]),
   ("STATUS orders 1", [:command, :batch, :version]),
   ("CONSUMER ann 0", [:command, :consumer, :seen]),

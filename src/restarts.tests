@@ -38,7 +38,7 @@ fn restart(how: Stop) {
   start([])
 }
 
-// ## The ticket's cases
+// ## What comes back
 
 fn an_unfinished_version_comes_back(how: Stop) {
   _ = send("job", ["PARTITION orders 1 0 250", "COMPLETE orders 1 2 600"])
@@ -121,6 +121,78 @@ test "a plain file isn't a folder" {
   scenarios.run(main.main, autostart: false, files: [("plain.txt", "hello")], () => {
     check_refuses("plain.txt")
     expect read_file("plain.txt") == "hello"
+  })
+}
+
+// ## Discards
+
+const unknown = "ERR unknown (there's no such version)"
+const released = "ERR released (a released version can't change)"
+
+fn a_failed_run_is_discarded_and_run_again() {
+  _ = send("job", ["PARTITION orders 1 0 100", "PARTITION orders 1 1 150"])
+  _ = send("job", ["PARTITION orders 1 2 50"])
+  expect send("job", ["COMPLETE orders 1 4 400", "DISCARD orders 1", "STATUS orders 1"])
+    == ["OK waiting partitions=3/4 rows=300/400", "OK discarded", unknown]
+  expect send("job", ["PARTITION orders 1 0 250", "COMPLETE orders 1 2 400"])
+    == ["OK open partitions=1/? rows=250/?", "OK waiting partitions=1/2 rows=250/400"]
+  expect send("job", ["PARTITION orders 1 1 150"]) == ["OK released partitions=2/2 rows=400/400"]
+}
+
+fn a_released_version_is_kept() {
+  expect send("job", ["DISCARD orders 1"]) == [released]
+  expect send("ann", ["CONSUMER ann 0", "CLAIM"])
+    == ["OK unseen=0", "BATCH 1 orders 1 partitions=2 rows=400", "OK claimed"]
+  expect send("job", ["DISCARD orders 1", "STATUS orders 1"])
+    == [released, "OK claimed partitions=2/2 rows=400/400 claimant=ann"]
+}
+
+fn a_mistyped_batch_is_forgotten() {
+  _ = send("job", ["PARTITION odrers 1 0 5"])
+  expect send("job", ["COMPLETE odrers 1 1 6", "DISCARD odrers 1"])
+    == ["OK mismatch partitions=1/1 rows=5/6", "OK discarded"]
+  expect send("job", ["DISCARD odrers 1", "RETRACT odrers 1 0", "DISCARD never 1"])
+    == List<Text>.filled(3, unknown)
+}
+
+fn a_bad_field_is_named() {
+  expect send("job", ["DISCARD", "DISCARD a", "DISCARD a 0", "DISCARD a 1 2"]) == [
+    "ERR missing batch (expected 1 to 128 printable ASCII characters)",
+    "ERR missing version (expected a number from 1 to 1000000000)",
+    "ERR invalid version (expected a number from 1 to 1000000000)",
+    "ERR invalid end (expected no more fields)",
+  ]
+}
+
+fn a_discard_keeps_its_place_in_a_write(how: Stop) {
+  lines: List<Text> = ["PARTITION x 1 0 5", "PARTITION y 1 0 7", "DISCARD x 1", "PARTITION x 1 1 9"]
+  expect send("job", lines)[2] == "OK discarded"
+  restart(how)
+  expect send("job", ["STATUS x 1", "STATUS y 1", "STATUS odrers 1"])
+    == ["OK open partitions=1/? rows=9/?", "OK open partitions=1/? rows=7/?", unknown]
+}
+
+test "only a version that isn't released can be discarded, and it stays gone" {
+  with_server(() => {
+    a_failed_run_is_discarded_and_run_again()
+    a_released_version_is_kept()
+    a_mistyped_batch_is_forgotten()
+    a_bad_field_is_named()
+    a_discard_keeps_its_place_in_a_write(each(Stop.all))
+  })
+}
+
+test "a full disk refuses a discard, unless it would change nothing" {
+  with_server(() => {
+    _ = send("job", ["COMPLETE a 1 0 0", "CORRECT a 1", "PARTITION b 1 0 5"])
+    set_disk_fault(:full)
+    expect send("job", ["DISCARD b 1", "DISCARD a 1", "DISCARD a 2", "DISCARD c 1"])
+      == [storage, released, "OK discarded", unknown]
+
+    set_disk_fault(:ok)
+    if each(false, true) { restart(each(Stop.all)) }
+    expect send("job", ["STATUS b 1", "DISCARD b 1"])
+      == ["OK open partitions=1/? rows=5/?", "OK discarded"]
   })
 }
 
