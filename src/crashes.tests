@@ -82,6 +82,48 @@ test "whatever fails, all that a client was told is still so" {
   })
 }
 
+// The lead gives up on a run just as its last job reports.
+test "whatever fails, a version is either discarded or released, and stays so" {
+  with_frequent_snapshots(() => {
+    _ = send("setup", ["PARTITION run 1 0 3", "COMPLETE run 1 2 7"])
+    _ = send("ann", ["CONSUMER ann 0"])
+
+    (lead, job, ann) = simulate(
+      () => tasks.all(
+        () => send("lead", ["DISCARD run 1"]),
+        () => send("job", ["PARTITION run 1 1 4"]),
+        () => send("ann", ["CLAIM 0"]),
+      )
+    )
+
+    before = send("later", ["STATUS run 1"])[0]
+    power_loss()
+    start([])
+    expect status("run") == before
+
+    // Whether the discard and the partition were done.
+    (is_discarded, has_partition) = match before {
+      "OK waiting partitions=1/2 rows=3/7" => (false, false)
+      "OK released partitions=2/2 rows=7/7" => (false, true)
+      "OK claimed partitions=2/2 rows=7/7 claimant=ann" => (false, true)
+      "ERR unknown (there's no such version)" => (true, false)
+      "OK open partitions=1/? rows=4/?" => (true, true)
+      else => panic("no order of those commands gives {before}")
+    }
+
+    check_outcomes(job, [has_partition])
+    if lead.first() is some(reply) and reply.starts_with("ERR released ") {
+      expect has_partition and not is_discarded
+    } else {
+      check_outcomes(lead, [is_discarded])
+    }
+
+    feed = feed_of("ann")
+    expect feed.size == if before.starts_with("OK claimed ") { 1 } else { 0 }
+    expect messages(ann).all(line => feed.has(line))
+  })
+}
+
 test "a start that's cut short, even the first, leaves a folder that opens" {
   with_frequent_snapshots(autostart: false, () => {
     has_data = each(false, true)

@@ -10,6 +10,7 @@ type Few = Int where 0 <= it <= 2
 
 type Step =
   | release(batch: Few)
+  | discard_a_run(batch: Few)
   | correct(batch: Few)
   | wait_in_line(consumer: Few)
   | poll(consumer: Few)
@@ -82,6 +83,19 @@ fn Model.release(edit self, batch: Int) {
   @serve_line()
 }
 
+// Any partition that outlived this would hold back the next release of the batch.
+fn Model.discard_a_run(self, batch: Int) {
+  id = "b{batch} {@versions[batch]}"
+  replies = exchange("job", "PARTITION {id} 1 7\nCOMPLETE {id} 2 7\nDISCARD {id}\n")
+  if @latest_release(batch) is not none {
+    expect replies == List<Text>.filled(3, "ERR released (a released version can't change)")
+    return
+  }
+
+  expect replies
+    == ["OK open partitions=1/? rows=7/?", "OK waiting partitions=1/2 rows=7/7", "OK discarded"]
+}
+
 fn Model.correct(edit self, batch: Int) {
   version = @versions[batch]
   [reply] = exchange("job", "CORRECT b{batch} {version}\n") else panic("a command has one reply")
@@ -143,6 +157,7 @@ fn Model.disconnect(edit self, who: Int) {
 fn Model.take_step(edit self, step: Step) {
   match step {
     :release(batch) => @release(batch)
+    :discard_a_run(batch) => @discard_a_run(batch)
     :correct(batch) => @correct(batch)
     :wait_in_line(who) => @claim_next(who, will_wait: true)
     :poll(who) => @claim_next(who, will_wait: false)

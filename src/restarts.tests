@@ -3,6 +3,7 @@ import server/scenarios {
   checkpoint, close, kill, power_loss, read_file_bytes, remove_file, send_sigterm, set_disk_fault,
   start, write_bytes_until, write_file,
 }
+import codec
 import tasks
 import server/scenarios { read_file, run_command, write_bytes }
 import ./helpers { with_frequent_snapshots }
@@ -193,6 +194,38 @@ test "a full disk refuses a discard, unless it would change nothing" {
     if each(false, true) { restart(each(Stop.all)) }
     expect send("job", ["STATUS b 1", "DISCARD b 1"])
       == ["OK open partitions=1/? rows=5/?", "OK discarded"]
+  })
+}
+
+// The last build without DISCARD wrote this log of three saves. It has each kind of change.
+const older_log: List<Text> = [
+  "0a323138343231333439362031200a0a333935323030333738332031352082766b63ec0165c2231f82766bf8",
+  "c501416161c148b882af99a1df0000c2231f82766bf8c501416261c2008d0005c2231f82766bf8c501416261",
+  "c2008d0106c2231f82766bf8c501416261c170da01c2231f82766bf8c501416261c148b882af99a1df09020a",
+  "0a343833373638363434203133322082766b63ec0261c1d94643616e6e0a0a34323836323032353334203136",
+  "322082766b63ec0362c1128f82766bf8c5014161c2231f82766bf8c502416161c2008d00070a0a3135343531",
+  "3830363933203d3231340a",
+]
+
+test "a folder from before DISCARD opens, and what's in it can be discarded" {
+  with_server(() => {
+    kill()
+    for (name, hex) in [("0", older_log.join("")), ("count", "0300000000000000e3356c57")] {
+      write_file("kept/ledger.{name}", codec.from_hex(hex) else panic("it's hex"))
+    }
+
+    start([])
+    expect send("job", ["STATUS b 1", "DISCARD b 1", "STATUS a 2", "DISCARD a 2"]) == [
+      "OK waiting partitions=1/2 rows=5/9",
+      "OK discarded",
+      "OK open partitions=1/? rows=7/?",
+      "OK discarded",
+    ]
+
+    restart(:power_cut)
+    expect send("job", ["STATUS b 1", "STATUS a 2"]) == [unknown, "OK open partitions=0/? rows=0/?"]
+    expect send("ann", ["CONSUMER ann 0"])
+      == ["OK unseen=2", "BATCH 1 a 1 partitions=0 rows=0", "SUPERSEDED 2 a 1 by=2"]
   })
 }
 
