@@ -15,6 +15,7 @@ pub type Ledger {
   pub readonly claimants: Map<VersionId, Name> = Map(),  // In the order of the claims.
   pub readonly notices: List<Notice> = [],  // In the order of the corrections.
   pub readonly feeds: Feeds = Feeds(),
+  most_versions: Size = 0,  // The most that `versions` has held since it last gave memory back.
   releases: ProofOnly<List<VersionId>> = proof_only([]),  // Every release so far, oldest first.
 }
   // A version is handed to its one claimant, once, and to nobody else.
@@ -240,7 +241,12 @@ pub fn Ledger.discard(edit self, id: VersionId) {
   if version.is_released { fail Refusal.released }
 
   if id.number == 1 {
+    @most_versions = max(@most_versions, @versions.size)
     @versions.swap_remove(id)
+    if @versions.size <= @most_versions / 2 {
+      @versions.shrink_to_fit()
+      @most_versions = @versions.size
+    }
   } else if not version.is_blank() {
     @versions[id] = Version()  // It has to stay, since it's what supersedes the one before.
   }

@@ -379,7 +379,7 @@ fn apply(edit ledger: Ledger, id: VersionId, action: Action) -> Text fails Refus
 //
 // Claims are never refused, so that a full ledger can still be emptied. Their memory is set aside
 // here, and so is enough for the table of versions to double. A version's table of partitions
-// doubles when it outgrows a power of two.
+// doubles when it outgrows a power of two. Nor is a discard refused, since it only frees memory.
 fn count_that_fit(ledger: Ledger, requests: [Request], per_partition: u8) -> Size {
   claim never panics
   claim result <= requests.size

@@ -6,6 +6,9 @@ import settings
 import system
 import server/listener { Connection }
 
+const lines_per_write = 1000
+const full = "ERR full (the ledger has no room for it)"
+
 fn port() -> net.Port { settings.port("PORT") else panic("PORT isn't set") }
 
 // Starts a server, which keeps its ledger in `folder` if there is one.
@@ -73,4 +76,42 @@ pub fn check_reply(line: Text, expected: Str) {
   var producer = connect()
   producer.send([line])
   producer.hears(expected)
+}
+
+// Sends lines until the ledger is full, and returns the numbers of those that it took.
+pub fn fill(per_write: Int, line: fn(Int) -> Text) -> List<Int> {
+  var producer = connect(), taken = List<Int>(), sent = 0
+  while taken.size == sent {
+    producer.send(List.filled_by(per_write, at => line(sent + at)))
+    for at in 0..per_write {
+      reply = producer.receive()
+      if reply.starts_with("OK ") {
+        taken.push(sent + at)
+      } else if reply != full {
+        panic("{reply}")
+      }
+    }
+
+    sent += per_write
+  }
+
+  taken
+}
+
+// Sends that many lines, a thousand at a time. Each has to get OK.
+pub fn send_all(count: Int, line: fn(Int) -> Text) {
+  var producer = connect()
+  for first in 0..count by lines_per_write {
+    size = min(lines_per_write, count - first)
+    producer.send(List.filled_by(size, at => line(first + at)))
+    for _ in 0..size {
+      reply = producer.receive()
+      if not reply.starts_with("OK ") { panic("{reply}") }
+    }
+  }
+}
+
+pub fn check_time(what: Str, since: MonotonicTime, limit: Duration) {
+  took = Clock.monotonic() - since
+  if took > limit { panic("{what} took {took}") }
 }

@@ -1,27 +1,8 @@
 // Runs the built server with --data at its largest sizes, on a real disk.
 import io
-import ./harness { check_reply }
+import ./harness { check_reply, check_time, send_all }
 
-const lines_per_write = 1000
 const million = 1_000_000
-
-// Sends that many lines, a thousand at a time. Each has to get OK.
-fn send_all(count: Int, line: fn(Int) -> Text) {
-  var producer = harness.connect()
-  for first in 0..count by lines_per_write {
-    size = min(lines_per_write, count - first)
-    producer.send(List.filled_by(size, at => line(first + at)))
-    for _ in 0..size {
-      reply = producer.receive()
-      if not reply.starts_with("OK ") { panic("{reply}") }
-    }
-  }
-}
-
-fn check_time(what: Str, since: MonotonicTime, limit: Duration) {
-  took = Clock.monotonic() - since
-  if took > limit { panic("{what} took {took}") }
-}
 
 fn a_million_partitions() {
   batch = "b".repeat(128)

@@ -2,31 +2,10 @@
 import exec
 import io
 import system
-import ./harness { check_reply }
+import ./harness { check_reply, fill }
 
 const lines_per_write = 1000
-const full = "ERR full (the ledger has no room for it)"
 const released = "OK released partitions=0/0 rows=0/0"
-
-// Sends lines until the ledger is full, and returns the numbers of those that it took.
-fn fill(per_write: Int, line: fn(Int) -> Text) -> List<Int> {
-  var producer = harness.connect(), taken = List<Int>(), sent = 0
-  while taken.size == sent {
-    producer.send(List.filled_by(per_write, at => line(sent + at)))
-    for at in 0..per_write {
-      reply = producer.receive()
-      if reply.starts_with("OK ") {
-        taken.push(sent + at)
-      } else if reply != full {
-        panic("{reply}")
-      }
-    }
-
-    sent += per_write
-  }
-
-  taken
-}
 
 fn contents_of(folder: Path) -> List<List<u8>> {
   io.list_names(folder).map(name => io.read("{folder}/{name}"))
