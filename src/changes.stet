@@ -21,7 +21,7 @@ pub fn Change.weight(self) -> Size {
 // Passes `emit` changes that build this ledger from an empty one, with nothing that was since
 // replaced. A claim takes the oldest version that's ready, so each version is declared only just
 // before it's claimed or corrected, and those that are still ready come after all of that.
-pub fn snapshot(ledger: Ledger, emit: fn(take Change)) {
+pub fn snapshot<E>(ledger: Ledger, emit: fn(take Change) fails E) {
   // Claims and notices keep their order, since it numbers the consumers' messages.
   var claims = 0
   for notice in ledger.notices {
@@ -40,7 +40,7 @@ pub fn snapshot(ledger: Ledger, emit: fn(take Change)) {
   }
 }
 
-fn emit_claims(ledger: Ledger, from: Int, to: Int, emit: fn(take Change)) {
+fn emit_claims<E>(ledger: Ledger, from: Int, to: Int, emit: fn(take Change) fails E) {
   for at in from..to {
     emit_version(ledger, ledger.claimants.key_at(at), emit)
     emit(:claim_next(ledger.claimants.value_at(at)))
@@ -49,7 +49,7 @@ fn emit_claims(ledger: Ledger, from: Int, to: Int, emit: fn(take Change)) {
 
 // Versions that were corrected before anyone claimed them have no notice to place them, so they
 // come just before the one that they led to.
-fn emit_version(ledger: Ledger, id: VersionId, emit: fn(take Change)) {
+fn emit_version<E>(ledger: Ledger, id: VersionId, emit: fn(take Change) fails E) {
   var first = id.number
   while first > 1 and not ledger.claimants.has(VersionId { ..id, number: first - 1 }) { first -= 1 }
   for number in first..id.number {
@@ -62,7 +62,7 @@ fn emit_version(ledger: Ledger, id: VersionId, emit: fn(take Change)) {
 }
 
 // The totals come last, or they could release the version before it has all of its partitions.
-fn emit_declarations(ledger: Ledger, id: VersionId, emit: fn(take Change)) {
+fn emit_declarations<E>(ledger: Ledger, id: VersionId, emit: fn(take Change) fails E) {
   version = ledger.versions[id]
   var piece = List<Declaration>()
   for number, rows in version.partitions {

@@ -14,6 +14,7 @@ import ./ledger { Ledger }
 
 const log_name = "ledger"
 const count_name = "ledger.count"
+const scratch_name = "ledger.scratch"
 const lock_wait = 1s  // A server that has just been killed may not have let go yet.
 
 // A snapshot's last record has the number of the last save that it includes. Its others have 0, so
@@ -115,22 +116,45 @@ pub fn Journal.save(edit self, take changes: List<Change>) -> Bool {
 // Replaces the log with a snapshot if it has grown enough. The ledger must have every saved change.
 pub fn Journal.compact(edit self, ledger: Ledger) {
   saves = @saves
-  @log.checkpoint_if_due(put => {
-    var record = Record { number: 0, changes: [] }, weight = 0
-    snapshot(ledger, change => {
-      weight += change.weight()
-      record.changes.push(change)
-      if weight >= piece_size {
-        put(bytes.encode(record))
-        (record.changes, weight) = ([], 0)
-      }
-    })
+  @log.checkpoint_if_due(put => write_snapshot(ledger, saves, put))
+  @stop_if_in_doubt()
+}
 
-    record.number = saves
-    put(bytes.encode(record))
+fn write_snapshot<E>(ledger: Ledger, saves: Size, put: fn([u8]) fails E) {
+  var record = Record { number: 0, changes: [] }, weight = 0
+  snapshot(ledger, change => {
+    weight += change.weight()
+    record.changes.push(change)
+    if weight >= piece_size {
+      put(bytes.encode(record))
+      (record.changes, weight) = ([], 0)
+    }
   })
 
-  @stop_if_in_doubt()
+  record.number = saves
+  put(bytes.encode(record))
+}
+
+// Frees the ledger, and then passes `replay` the changes that build it again. They wait on the
+// disk, since memory is short.
+pub fn rebuild(folder: Path, take ledger: Ledger, replay: fn(Change)) {
+  path: Path = "{folder}/{scratch_name}"
+  scratch = io.open_to_write(path, durable: false)
+  io.remove(path, durable: false)  // It lasts while it's open, so a crash leaves nothing behind.
+
+  var pieces = List<(Int, Size)>(), end = 0
+  write_snapshot(ledger, 0, piece => {
+    scratch.write_at(end, piece)
+    pieces.push((end, piece.size))
+    end += piece.size
+  })
+
+  _ = take ledger
+  for (at, size) in pieces {
+    piece = scratch.read_exact(at, size) else fail error.other("its scratch file was cut short")
+    record = bytes.try_decode<Record>(piece) else fail error.other("its scratch file is damaged")
+    for change in record.changes { replay(change) }
+  }
 }
 
 pub fn Journal.sync_count(self) {

@@ -86,23 +86,38 @@ pub fn in_memory() -> Owner { Owner {} }
 
 // Loads the ledger that's saved in the folder, and posts its news on the board.
 pub fn open(folder: Path, min_log_growth: Size) -> Owner {
-  var ledger = Ledger()
+  var ledger = Ledger(), has_gaps = false
   found = journal.read(folder, change => {
     replay(edit ledger, change)
-    check_fits(0)
+    if change is :discard(_) { has_gaps = true }
+    make_fit(edit ledger, edit has_gaps, folder, 0)
   })
 
-  check_fits(ledger.queue_size() * claim_bytes)
+  make_fit(edit ledger, edit has_gaps, folder, ledger.queue_size() * claim_bytes)
   Owner { ledger, journal: found.open(min_log_growth) }
+}
+
+// Memory that a discard frees between other versions still counts as used, and a replay can leave
+// more of those gaps than the first run did. A ledger that's built afresh has none.
+fn make_fit(edit ledger: Ledger, edit has_gaps: Bool, folder: Path, more_bytes: Int) {
+  if fits(more_bytes) { return }
+  if has_gaps {
+    sparse = replace(edit ledger, Ledger())
+    journal.rebuild(folder, sparse, change => replay(edit ledger, change)) catch e {
+      fail error.other("it couldn't be rebuilt to fit in memory: {e}")
+    }
+
+    has_gaps = false
+  }
+
+  if not fits(more_bytes) {
+    fail error.other("its ledger needs a higher memory limit (STET_MEMORY)")
+  }
 }
 
 // A ledger and the memory for its claims stop growing at 70% of the limit. The other 5% is so that
 // a full one still opens, however differently it falls in memory.
-fn check_fits(more_bytes: Int) {
-  if serving.lasts_past(75, more_bytes.ceil_div(4096)) {
-    fail error.other("its ledger needs a higher memory limit (STET_MEMORY)")
-  }
-}
+fn fits(more_bytes: Int) -> Bool { not serving.lasts_past(75, more_bytes.ceil_div(4096)) }
 
 // Serves requests until it's canceled.
 pub fn Owner.run(edit self) {
