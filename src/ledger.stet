@@ -65,6 +65,13 @@ pub type Ledger {
     every id, consumer in old @claimants { @claimants.get(id) == consumer }
   }
 
+  // A correction is never undone, so nobody is handed data that was withdrawn.
+  claim every method {
+    every id: VersionId {
+      if is_superseded(old @versions, id) { is_superseded(@versions, id) }
+    }
+  }
+
   // A message keeps its number, so a consumer that resumes neither misses one nor gets one twice.
   claim every method {
     every consumer: Name { (old @feeds).of(consumer).is_prefix_of(@feeds.of(consumer)) }
@@ -174,6 +181,14 @@ pub proof fn Ledger.tells_of_releases(self, consumer: Name) {
   }
 }
 
+// After a discard, a version's next declaration is all that it holds. So it's released then only if
+// it's declared to be empty, whatever the failed run had written.
+pub proof fn Ledger.starts_afresh(self, discarded: Ledger, id: VersionId, first: Declaration) {
+  require discarded.has_forgotten(id), @has_recorded(discarded, id, first)
+  claim @versions.get(id) is some(version) and version.records(Version(), first)
+  claim if is_released(@versions, id) { first == :complete(Totals { partitions: 0, rows: 0 }) }
+}
+
 pub fn Ledger.new() -> Ledger { Ledger {} }
 
 pub fn Ledger.size(self) -> Size { @versions.size }
@@ -196,7 +211,7 @@ pub fn Ledger.would_correct(self, id: VersionId) -> Bool {
 
 pub fn Ledger.would_discard(self, id: VersionId) -> Bool {
   version = @versions.get(id) else return false
-  not version.is_released and (id.number == 1 or not version.is_blank())
+  not version.is_released and (id.number == 1 or version.has_declarations())
 }
 
 // A batch's first PARTITION or COMPLETE creates its version 1. Only `correct` creates others.
@@ -237,6 +252,22 @@ pub fn Ledger.declare(edit self, id: VersionId, declaration: Declaration) {
 
 // Forgets all that was declared of a version that hasn't been released.
 pub fn Ledger.discard(edit self, id: VersionId) {
+  claim match (old @versions).get(id) {
+    some(before) if before.is_released => fails Refusal.released
+    some(_) => succeeds and @has_forgotten(id)
+    none => fails Refusal.unknown
+  }
+
+  // No other version is touched, and consumers can't tell that it happened.
+  claim every other: VersionId {
+    other == id or @versions.get(other) == (old @versions).get(other)
+  }
+
+  claim identical(@claimants, old @claimants) and identical(@feeds, old @feeds)
+  claim identical(@releases, old @releases)
+  claim if fails { identical(self, old self) }
+  claim if not (old self).would_discard(id) { identical(self, old self) }
+
   version = @versions.get(id) else fail Refusal.unknown
   if version.is_released { fail Refusal.released }
 
@@ -247,7 +278,7 @@ pub fn Ledger.discard(edit self, id: VersionId) {
       @versions.shrink_to_fit()
       @most_versions = @versions.size
     }
-  } else if not version.is_blank() {
+  } else if version.has_declarations() {
     @versions[id] = Version()  // It has to stay, since it's what supersedes the one before.
   }
 }

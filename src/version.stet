@@ -30,7 +30,7 @@ spec fn adds_up(partitions: Map<Partition, Rows>, totals: Totals) -> Bool {
   none_missing and none_extra and partitions.values().sum() == totals.rows
 }
 
-pub fn Version.is_blank(self) -> Bool { @partitions.size == 0 and @declared is none }
+pub spec fn Version.is_blank(self) -> Bool { @partitions.size == 0 and @declared is none }
 
 // Whether this is `before` with the declaration recorded, and nothing else changed.
 pub spec fn Version.records(self, before: Version, declaration: Declaration) -> Bool {
@@ -48,6 +48,12 @@ pub fn Version.new() -> Version {
   claim result.is_blank()
 
   Version {}
+}
+
+pub fn Version.has_declarations(self) -> Bool {
+  claim result == not @is_blank()
+
+  not @partitions.is_empty() or @declared is not none
 }
 
 // Returns whether the declaration says only what the version already does, as a retry would.
