@@ -34,10 +34,11 @@
 - A connection that hasn't sent CONSUMER is closed after a minute of silence. A consumer may be silent for as long as it likes, but is dropped if it stops reading: after 30 seconds in a CLAIM, and a minute otherwise.
 - Commands are in upper case, numbers are plain digits, and a line may end in CR LF. Only spaces separate fields, so a field with a tab beside it is invalid. A blank line isn't a command, so it closes the connection. A line that's cut off by a disconnect isn't run.
 - A released version is never removed from the ledger. Near the memory limit (`STET_MEMORY`), every producer's command but STATUS and DISCARD gets `ERR full`, even a CORRECT, while claims carry on. A DISCARD makes room, and so does a higher limit. A PARTITION that would double a large version's memory is refused sooner, and with `--data` sooner still: a million partitions need about 54 MB.
+- The memory that a DISCARD frees can hold other batches of about the same size. If it lies scattered among versions that are kept, it may not hold larger or smaller ones until more is discarded.
 - There's room for eight connections for each MB of the memory limit, if there are enough file descriptors, and the next gets `BYE busy`. None are kept for producers. One that floods the server or leaves its replies unread can take 200 KB, and a crowd of those can get any connection reset.
 - A shutdown takes at most four seconds. A client that isn't reading by then is reset, perhaps partway through a line. With `--data`, a write or a snapshot that's under way finishes first, and holds up every client until it does.
 - While the disk is full, a command that would change nothing gets its usual reply. That covers a STATUS, a repeat, a refusal and a CLAIM with nothing ready. A CLAIM that gets `ERR storage` loses its place in line.
 - If a failed write can't be taken back off the disk, the server stops at once with exit code 1, and closes every connection with no reply.
-- The folder's size follows what the ledger holds, and not the traffic.
-- A memory limit is too low if the saved ledger, with what's set aside for its claims, takes over three quarters of it.
+- The folder's size follows what the ledger holds, and not the traffic. After a DISCARD it shrinks only at the next snapshot, once the log has grown by 4 MB and by the size of the last one.
+- A memory limit is too low if the saved ledger, with what's set aside for its claims, takes over three quarters of it. Until the next snapshot, a start also has to load what was discarded, so a DISCARD doesn't allow a lower limit at once.
 - A server waits a second for another to let go of the folder, and then refuses to start.

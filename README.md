@@ -34,11 +34,16 @@ A command is a line of up to 1,024 bytes, with spaces between its fields. Each g
 | `COMPLETE batch version partitions rows` | Declares how many partitions and rows there are in all. It may come before them |
 | `RETRACT batch version partition` | Takes back a partition that was declared by mistake |
 | `STATUS batch version` | Changes nothing |
+| `DISCARD batch version` | Throws away all the partitions and totals of a version that isn't released, and replies `OK discarded` |
 | `CORRECT batch version` | Supersedes a released version, and replies `OK version=N`. That new version starts empty, and is declared like the first |
 
 The first four reply `OK stage partitions=arrived/declared rows=arrived/declared`, followed by `claimant=name` if there is one. The stage is `open` (no COMPLETE yet), `waiting` (too few partitions), `mismatch`, `released`, `claimed` or `superseded`.
 
 Until a version is released, a declaration replaces any earlier one of the same thing, which is how to mend a mismatch. After that, a repeat is accepted and a change is refused.
+
+**Use DISCARD before you rerun a run that failed,** or its partitions count toward the rerun, and can hold the version back or release it too soon. Stop the failed run's jobs first, since anything that they declare later still counts, and wait for `OK discarded` before you start again. It also removes a batch with a mistyped name, and makes room in a full ledger, where it never gets `ERR full`.
+
+A discarded version 1 is unknown until it's declared again. A later version is left open and empty, as CORRECT made it, and the one before it stays superseded. A version that's `released`, `claimed` or `superseded` gets `ERR released`, so use CORRECT for that. One that the server doesn't know gets `ERR unknown`.
 
 ### Consumers
 | Command | What it does |
@@ -75,20 +80,21 @@ Commands that arrive together share a write, so send many lines at a time if you
 
 **Backing up.** Stop the server, copy the whole folder, as with `cp -a data backup`, and start it again. An atomic snapshot of the file system also works, with no stop. Don't copy the files while the server runs. To restore, stop the server and replace the whole folder. That forgets all that happened since the backup: a batch may be handed out again, and a consumer may get `ERR ahead`, or miss new messages that reuse numbers it has seen. So have each consumer replay from 0, and compare.
 
-**Moving to a new build.** Stop the old one, back up the folder, and start the new one on it with the same memory limit or more. It needn't have stopped cleanly. A build that can't read the folder refuses to start, and leaves it alone. The folder holds commands, which a start runs again, so a new build must never change what a saved command does. saved/ records their format, and the compiler rejects a change that couldn't read it.
+**Moving to a new build.** Stop the old one, back up the folder, and start the new one on it with the same memory limit or more. It needn't have stopped cleanly. A build that can't read the folder refuses to start, and leaves it alone. One from before DISCARD can't read a log that holds that command. The folder holds commands, which a start runs again, so a new build must never change what a saved command does. saved/ records their format, and the compiler rejects a change that couldn't read it.
 
 ## What's proved
 These hold for the ledger (src/ledger.stet, version.stet and feeds.stet), whatever it's asked and in any order:
 - A version is released exactly when it has every declared partition and no others, and their rows add up to the declared total.
 - A declaration is recorded as given, and changes nothing else. The ledger refuses one only if it would change a released version, or there's no such version. A PARTITION or a COMPLETE can create version 1, and only a correction creates a later one.
+- A discard is refused only if the version is released or unknown, and then changes nothing. Otherwise none of its partitions or totals are left, so its next declaration is all that it holds. No other version, claim or message changes.
 - A claim gets one version: the earliest released of those that are neither claimed nor superseded. It gets nothing only if there's none, and it changes no partitions or totals.
 - A version has at most one claimant, who never changes. That consumer's messages have one BATCH for it, and nobody else's have any.
-- A released version's partitions and totals never change. It can be corrected once, unless it's version 1,000,000,000. That creates the next version, empty, and changes no other's partitions or totals.
+- A released version's partitions and totals never change. It can be corrected once, unless it's version 1,000,000,000. That creates the next version, empty, and changes no other's partitions or totals. A correction is never undone.
 - The messages of a superseded version's claimant have exactly one notice of it, and there are no other notices. A message is never removed or renumbered.
 - A status has the version's true stage, counts and claimant.
 
 These hold for each request that's run by the task that owns the ledger (src/owner.stet):
-- A declaration or a correction that it accepts has been made. A STATUS or a refused command leaves the ledger as it was.
+- A declaration, a discard or a correction that it accepts has been made. A STATUS or a refused command leaves the ledger as it was.
 - It tells the connections whenever a consumer has new messages, with their true number, and whether any version is ready to claim.
 - Asked for a range of a consumer's messages, it gives each one once, in order, with the number and text that are shown above. A BATCH has the declared counts.
 
@@ -109,6 +115,7 @@ The proofs stop at those parts. Nothing is proved of the connections (src/talk.s
 - The text of `OK` and `ERR` replies, timeouts and shutdown.
 - That a command stays quick on a batch of a million partitions.
 - That the owner accepts every command that the ledger would, until it's full. That a full ledger can still be emptied, even with every connection in use.
+- That a full ledger takes a DISCARD, and that the memory can be used again.
 - That a restart brings back the same ledger, from the log or a snapshot, and so that the rules above hold across restarts. That a change which got `ERR storage` doesn't come back.
 - Gathering commands into groups, and that a group's `ERR full` changes nothing.
 - Refusing a damaged or busy folder, opening a full ledger, the folder's size, and the speed of saving and loading.
@@ -118,4 +125,4 @@ src/main_model.tests compares what clients hear with a plain model, with and wit
 ## The code
 src/talk.stet handles a connection, with protocol.stet to parse its lines and replies.stet to word the answers. It passes commands to the one task in owner.stet, which holds the ledger. That task posts its news in board.stet, which wakes the consumers' connections in session.stet.
 
-With `--data`, the owner saves each group of commands through journal.stet before it runs them. changes.stet has their saved form, and writes a whole ledger as commands, for the snapshots that keep the log short.
+With `--data`, the owner saves each group of commands through journal.stet before it runs them. changes.stet has their saved form, and writes a whole ledger as commands, for the snapshots that keep the log short. If discards leave a starting server short of memory, it builds the ledger afresh from such a snapshot.
