@@ -73,6 +73,8 @@ pub fn Version.declare(edit self, declaration: Declaration) {
   claim @records(old self, declaration)
 
   proof sum_bounds(@partitions.values(), rows => rows, 0, Int.max_value())
+
+  // There are at most a million partitions, which is why neither sum can overflow.
   proof pigeonhole_in_range(@partitions.keys(), number => number, 0, max_partitions)
 
   match declaration {
