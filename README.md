@@ -83,29 +83,29 @@ Commands that arrive together share a write, so send many lines at a time if you
 **Moving to a new build.** Stop the old one, back up the folder, and start the new one on it with the same memory limit or more. It needn't have stopped cleanly. A build that can't read the folder refuses to start, and leaves it alone. One from before DISCARD can't read a log that holds that command. The folder holds commands, which a start runs again, so a new build must never change what a saved command does. saved/ records their format, and the compiler rejects a change that couldn't read it.
 
 ## What's proved
-These hold for the ledger (src/ledger.stet, version.stet and feeds.stet), whatever it's asked and in any order:
+These hold for the ledger (src/ledger.stet, version.stet and feeds.stet), whatever it's asked and in any order. The server can still turn a command away before it reaches the ledger, as with `ERR full` or `ERR storage`.
 - A version is released exactly when it has every declared partition and no others, and their rows add up to the declared total.
-- A declaration is recorded as given, and changes nothing else. The ledger refuses one only if it would change a released version, or there's no such version. A PARTITION or a COMPLETE can create version 1, and only a correction creates a later one.
+- A declaration (a PARTITION, COMPLETE or RETRACT) is recorded as given, and changes nothing else. The ledger refuses one only if it would change a released version, or there's no such version.
+- A PARTITION or a COMPLETE can create version 1. Only a correction creates a later one.
 - A discard is refused only if the version is released or unknown, and then changes nothing. Otherwise none of its partitions or totals are left, so its next declaration is all that it holds. No other version, claim or message changes.
 - A claim gets one version: the earliest released of those that are neither claimed nor superseded. It gets nothing only if there's none, and it changes no partitions or totals.
 - A version has at most one claimant, who never changes. That consumer's messages have one BATCH for it, and nobody else's have any.
 - A released version's partitions and totals never change. It can be corrected once, unless it's version 1,000,000,000. That creates the next version, empty, and changes no other's partitions or totals. A correction is never undone.
-- The messages of a superseded version's claimant have exactly one notice of it, and there are no other notices. A message is never removed or renumbered.
+- If a claimed version is corrected, its claimant's messages have exactly one notice of that. There are no other notices.
+- A message is never removed or renumbered.
 - A status has the version's true stage, counts and claimant.
 
-These hold for each request that's run by the task that owns the ledger (src/owner.stet):
-- A declaration, a discard or a correction that it accepts has been made. A STATUS or a refused command leaves the ledger as it was.
+One task, the owner, runs every command on the ledger (src/owner.stet). What follows is proved of its separate steps. That each command goes through those steps, unchanged, is only tested.
+- When it runs a declaration, a discard or a correction, it answers `OK` only if the change has been made. A STATUS or a refused command leaves the ledger as it was.
 - It tells the connections whenever a consumer has new messages, with their true number, and whether any version is ready to claim.
 - Asked for a range of a consumer's messages, it gives each one once, in order, with the number and text that are shown above. A BATCH has the declared counts.
-
-With `--data`, these hold for each group of requests that it has room for (src/owner.stet and journal.stet):
-- It changes the ledger only after the log has confirmed a record of that group's commands, in order. Without that, the ledger is left as it was.
-- If the record was confirmed, none of the group is refused for storage. If the write failed, it goes on only once the log reports that it's sound again.
+- With `--data`, it saves commands in groups (src/journal.stet). A group changes the ledger only after the log has confirmed that its commands are saved, in order. None of them then gets `ERR storage`.
+- If a group can't be saved, it changes nothing, and the owner goes on only once the log reports that it's sound again.
 
 And for the parser (src/protocol.stet, against the rules in grammar.stet):
 - A line that spells a command gives that command, with those values. Any other line gives an error that names its first field at fault, and whether that's missing or invalid.
 
-No line or request can make the ledger, the parser or the owner's work on a request panic, short of running out of memory. That leaves out the journal, and collecting calls and handing back their replies.
+No input can crash the parser, the ledger or the step that runs a command on it, short of running out of memory. That isn't proved of saving, snapshots or loading, or of passing commands and replies to and from the owner.
 
 ## What's only tested
 The proofs stop at those parts. Nothing is proved of the connections (src/talk.stet, session.stet and board.stet). So these are only tested:
@@ -114,10 +114,11 @@ The proofs stop at those parts. Nothing is proved of the connections (src/talk.s
 - That the consumer who has waited longest is served first.
 - The text of `OK` and `ERR` replies, timeouts and shutdown.
 - That a command stays quick on a batch of a million partitions.
-- That the owner accepts every command that the ledger would, until it's full. That a full ledger can still be emptied, even with every connection in use.
+- That the owner accepts every command that the ledger would, until it's full. REVIEWS.md has a case where it doesn't.
+- That a full ledger can still be emptied, even with every connection in use.
 - That a full ledger takes a DISCARD, and that the memory can be used again.
 - That a restart brings back the same ledger, from the log or a snapshot, and so that the rules above hold across restarts. That a change which got `ERR storage` doesn't come back.
-- Gathering commands into groups, and that a group's `ERR full` changes nothing.
+- That with `--data`, every change goes into a group, and so is saved. That a command which gets `ERR full` there changes nothing.
 - Refusing a damaged or busy folder, opening a full ledger, the folder's size, and the speed of saving and loading.
 
 src/main_model.tests compares what clients hear with a plain model, with and without restarts, and races.tests runs producers and consumers at the same time. crashes.tests does that while the server is killed, loses power or has its disk fail.
