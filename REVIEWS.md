@@ -1,5 +1,50 @@
 # Reviews
 
+## 2027-01-07, a second review, at e8679ff
+I found two bugs, and the first keeps the server from starting. I saw no wrong release, lost data or panic. The code hasn't changed since the review below, so its bug is still there.
+
+### Bug 1: the server refuses its own ledger, under the limit that it was written under
+Start with `STET_MEMORY=64M` and `--data` on a new folder. Send these a thousand lines at a time. Every one gets `OK`, and the ledger still has room at the end.
+1. `COMPLETE bN 1 0 0` and then `CORRECT bN 1`, for each N from 0 to 19,999.
+2. `COMPLETE ready 1 0 0`.
+3. `PARTITION big 1 N 1`, for each N from 0 to 299,999. That's enough traffic for a snapshot.
+
+Stop the server by SIGTERM or SIGKILL, and start it again with the same limit.
+
+**Right answer:** it starts, and `ready` can be claimed. Rule 11 in NOTES.md says "A ledger opens under the memory limit that it was written under", and only one version is waiting for a claim.
+
+**What it did:** it exited with 1, saying `its ledger needs a higher memory limit (STET_MEMORY)`, and did so again on a retry and at 72M. Nothing is lost, but nobody is served until the limit is raised.
+- At 80M it starts, but a new PARTITION and `CORRECT ready 1` get `ERR full` until someone claims `ready`. The same happens at 64M with 14,000 batches in step 1.
+- Without step 2, it starts at 64M and has room.
+- It also comes up when producers keep correcting while the consumers are away. I released 1,000 batches of four partitions, and then corrected and released them all again, round after round. A copy of the idle server's folder was refused after round 52 at 64M, and after round 27 at 32M. The running server wasn't full until rounds 66 and 33.
+
+### Bug 2, a small one: a DISCARD frees nothing of a later version that RETRACT has emptied
+Start with `STET_MEMORY=64M`, with or without `--data`.
+1. Send `COMPLETE big 1 0 0` and `CORRECT big 1`.
+2. Send `PARTITION big 2 N 1` for each N from 0 to 999,999, and then `RETRACT big 2 N` for each.
+3. Add other batches of 100 partitions until one gets `ERR full`, which takes about 150,000 partitions.
+4. Send `DISCARD big 2`, and then `PARTITION z 1 0 1`.
+
+**Right answer:** `OK discarded`, and then `OK open …`. NOTES.md says that a DISCARD makes room, and leaves the version as CORRECT did. With version 1 in its place, or without the RETRACTs, about 667,000 more partitions fit.
+
+**What it did:** `OK discarded`, and then `ERR full`. Not one more partition fitted, and a second DISCARD didn't help. A restart with `--data` gave the room back.
+
+### For the owner to decide
+The seven in the review below are still open. I saw two more, and README.md or NOTES.md names both.
+1. **After a restore from a backup, a consumer can miss a correction with no warning.** Ann had seen two messages, and the backup had one. Her first batch was then corrected, and `CONSUMER ann 2` gave `OK unseen=0` and no notice. Her second batch went to Bo as well. README.md says to replay from 0, but the server doesn't tell a consumer that it needs to.
+2. **A full ledger refuses RETRACT,** though that adds nothing. So a batch with one partition too many can't be mended until something is discarded. Of a million RETRACTs on a full ledger at 64M, 113,702 got `ERR full` in one run, and 401,029 in another.
+
+### What I tried
+All of it was on the built server, over real sockets. Apart from the above, it held.
+- Failing syncs, which the last review left out. In 599 runs through a start and a snapshot, I had strace fail a sync, a write or a truncation, or kill the server at one. Each restart agreed with every `OK` and `ERR storage`.
+- Syncs that take from 10 ms to 1.5 seconds, with up to 300 consumers. None heard `OK none` while a batch was ready. With 20 ms syncs, waiting consumers were served in order, and a newcomer's `CLAIM 0` never got ahead of them.
+- Up to 500 clients that flood the server and never read, at 16M to 64M, mostly on a full ledger. The server stayed up, and its folder opened again.
+- Restarts of full ledgers with a new consumer name for each claim, at every limit from 16M to 41M, and of ones with a very large version among small ones.
+- The time to start after rounds of filling and discarding (half a second at most), and the folder's size through 24 short runs.
+- Odd paths for `--data`, one folder inside another, a snapshot with only 64 file descriptors, first lines that resemble HTTP, and CLAIM times around 2^31, 2^32 and 2^63.
+
+I didn't try a real power cut, and I didn't check README.md's list of what's proved.
+
 ## 2027-01-07, at dd76ee9
 I found one small bug. I saw no wrong release, lost or doubled message, panic or refused restart.
 
