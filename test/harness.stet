@@ -78,6 +78,22 @@ pub fn check_reply(line: Text, expected: Str) {
   producer.hears(expected)
 }
 
+// A new consumer claims that many versions, which have to be the given ones, and all that there
+// are.
+pub fn check_claims(count: Int, version: fn(Int) -> Text) {
+  var ann = connect()
+  ann.send(["CONSUMER ann 0"])
+  ann.hears("OK unseen=0")
+  for at in 0..count {
+    ann.send(["CLAIM 0"])
+    ann.hears("BATCH {at + 1} {version(at)}")
+    ann.hears("OK claimed")
+  }
+
+  ann.send(["CLAIM 0"])
+  ann.hears("OK none")
+}
+
 // Sends lines until the ledger is full, and returns the numbers of those that it took.
 pub fn fill(per_write: Int, line: fn(Int) -> Text) -> List<Int> {
   var producer = connect(), taken = List<Int>(), sent = 0
