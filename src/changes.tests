@@ -54,6 +54,21 @@ test "a ledger that's rebuilt from snapshots keeps pace with one that never is" 
   }
 }
 
+// What's set aside for claims, and what the queue itself takes, both count against the memory
+// limit.
+test "a snapshot never makes a ledger need more room" (seed: u64) {
+  var rng = random.new(seed), steady = Ledger(), restarted = Ledger()
+  for step in 0..360 {
+    change = random_change(edit rng)
+    owner.replay(edit steady, change)
+    owner.replay(edit restarted, change)
+    if step % 30 == 0 { restarted = rebuilt(restarted) }
+
+    expect restarted.queue.size <= steady.queue.size
+    expect restarted.queue_size() == ready(steady).size
+  }
+}
+
 const orders = VersionId { batch: "orders", number: 1 }
 
 test "a version whose only partition was retracted still exists" {

@@ -193,7 +193,12 @@ pub fn Ledger.new() -> Ledger { Ledger {} }
 
 pub fn Ledger.size(self) -> Size { @versions.size }
 
-pub fn Ledger.queue_size(self) -> Size { @queue.size }
+// How many claims the ledger could still answer.
+pub fn Ledger.queue_size(self) -> Size {
+  claim result == @releases.count(id => is_ready(@versions, @claimants, id))
+
+  @queue.size
+}
 
 pub fn Ledger.partition_count(self, id: VersionId) -> Size {
   @versions.get(id)?.partitions.size else 0
