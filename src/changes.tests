@@ -65,7 +65,7 @@ test "a snapshot never makes a ledger need more room" (seed: u64) {
     if step % 30 == 0 { restarted = rebuilt(restarted) }
 
     expect restarted.queue.size <= steady.queue.size
-    expect restarted.queue_size() == ready(steady).size
+    expect restarted.ready_count == ready(steady).size
   }
 }
 

@@ -12,6 +12,7 @@ pub data Notice { claim_at: Size, claims_before: Size }
 pub type Ledger {
   pub readonly versions: Map<VersionId, Version> = Map(),
   pub readonly queue: Deque<VersionId> = Deque(),  // Versions to hand out, in the order of release.
+  pub readonly ready_count: Size = 0,  // The queue may also hold some that were since corrected.
   pub readonly claimants: Map<VersionId, Name> = Map(),  // In the order of the claims.
   pub readonly notices: List<Notice> = [],  // In the order of the corrections.
   pub readonly feeds: Feeds = Feeds(),
@@ -48,12 +49,13 @@ pub type Ledger {
     (old @releases).is_prefix_of(@releases) and @releases.size <= (old @releases).size + 1
   }
 
-  // The queue is the latest releases, and none from before those is ready.
-  claim @queue.size <= @releases.size
-    and @queue.items() == @releases[@releases.size - @queue.size..]
-  claim every id in @releases[..@releases.size - @queue.size] {
-    not is_ready(@versions, @claimants, id)
-  }
+  // The queue holds only releases, and has them in their order.
+  claim @releases.all_distinct(id => id)
+  claim every id in @queue.items() { @releases.has(id) }
+  claim is_in_order(@queue.items(), @releases)
+
+  // Memory is set aside for just the claims that the ledger could still answer.
+  claim @ready_count == @releases.count(id => is_ready(@versions, @claimants, id))
 
   // A released version never changes, and a claim is never moved.
   claim every method {
@@ -91,6 +93,14 @@ spec fn is_ready(
   id: VersionId,
 ) -> Bool {
   is_released(versions, id) and not claimants.has(id) and not is_superseded(versions, id)
+}
+
+spec fn place_in(releases: [VersionId], id: VersionId) -> Int { releases.find(id) else -1 }
+
+spec fn is_in_order(ids: [VersionId], releases: [VersionId]) -> Bool {
+  every earlier in 0..ids.size, later in earlier + 1..ids.size {
+    place_in(releases, ids[earlier]) < place_in(releases, ids[later])
+  }
 }
 
 // Of the versions that are ready, the one that was released first.
@@ -189,16 +199,16 @@ pub proof fn Ledger.starts_afresh(self, discarded: Ledger, id: VersionId, first:
   claim if is_released(@versions, id) { first == :complete(Totals { partitions: 0, rows: 0 }) }
 }
 
+// This is why sums of the count can't overflow.
+pub proof fn Ledger.bounds_ready_count(self) {
+  claim @ready_count <= @versions.size
+
+  pigeonhole(@releases, id => id, @versions.keys())
+}
+
 pub fn Ledger.new() -> Ledger { Ledger {} }
 
 pub fn Ledger.size(self) -> Size { @versions.size }
-
-// How many claims the ledger could still answer.
-pub fn Ledger.queue_size(self) -> Size {
-  claim result == @releases.count(id => is_ready(@versions, @claimants, id))
-
-  @queue.size
-}
 
 pub fn Ledger.partition_count(self, id: VersionId) -> Size {
   @versions.get(id)?.partitions.size else 0
@@ -243,6 +253,7 @@ pub fn Ledger.declare(edit self, id: VersionId, declaration: Declaration) {
   claim if fails { identical(self, old self) }
   claim if not (old self).would_declare(id, declaration) { identical(self, old self) }
 
+  proof @bounds_ready_count()
   if not @versions.has(id) and not may_create(id, declaration) { fail Refusal.unknown }
   edit version = @versions.get_or_insert(id, Version())
   if version.agrees_with(declaration) { return }
@@ -251,6 +262,7 @@ pub fn Ledger.declare(edit self, id: VersionId, declaration: Declaration) {
   version.declare(declaration)
   if version.is_released {
     @queue.push_back(id)
+    @ready_count += 1
     @releases = proof_only(@releases + [id])
   }
 }
@@ -330,6 +342,11 @@ pub fn Ledger.correct(edit self, id: VersionId) -> VersionId {
   if @claimants.position(id) is some(claim_at) {
     @notices.push(Notice { claim_at, claims_before: @claimants.size })
     @feeds.post(@claimants.value_at(claim_at), :superseded(id))
+  } else {
+    @ready_count -= 1
+
+    // A snapshot corrects each such version right after its release, so none of those pile up.
+    if @queue.last() == id { _ = @queue.pop_back() }
   }
 
   next
@@ -347,11 +364,37 @@ pub fn Ledger.next_ready(edit self) -> VersionId? {
   claim identical(self, Ledger { ..old self, queue: @queue })
 
   while @queue.first() is some(id) {
-    if @stage(id) is :released { return id }
+    invariant is_in_order(@queue.items(), @releases)
+
+    if @stage(id) is :released {
+      proof first_ready_in_order(@queue.items(), @releases, @versions, @claimants)
+      return id
+    }
+
     _ = @queue.pop_front()
   }
 
   none
+}
+
+proof fn first_ready_in_order(
+  queue: [VersionId],
+  releases: [VersionId],
+  versions: Map<VersionId, Version>,
+  claimants: Map<VersionId, Name>,
+) {
+  require is_in_order(queue, releases), queue.size > 0
+  require is_ready(versions, claimants, queue[0]), releases.has(queue[0])
+  require every id in releases {
+    if is_ready(versions, claimants, id) { queue.has(id) }
+  }
+
+  claim releases.first_where(id => is_ready(versions, claimants, id)) == queue[0]
+
+  if releases.find_where(id => is_ready(versions, claimants, id)) is some(at) {
+    prove place_in(releases, releases[at]) <= at <= place_in(releases, queue[0])
+    prove queue.find(releases[at]) == 0
+  }
 }
 
 // Hands the consumer the oldest version that's ready, or returns none if there isn't one.
@@ -374,10 +417,11 @@ pub fn Ledger.claim_next(edit self, consumer: Name) -> VersionId? {
   }
 
   claim identical(@versions, old @versions)
-  claim if (old @queue).size == 0 { @is_same_as(old self) }
+  claim if (old @ready_count) == 0 { @is_same_as(old self) }
 
   id = try @next_ready()
   @claimants[id] = consumer
+  @ready_count -= 1
   @feeds.post(consumer, :batch(id))
   id
 }

@@ -93,7 +93,7 @@ pub fn open(folder: Path, min_log_growth: Size) -> Owner {
     make_fit(edit ledger, edit has_gaps, folder, 0)
   })
 
-  make_fit(edit ledger, edit has_gaps, folder, ledger.queue_size() * claim_bytes)
+  make_fit(edit ledger, edit has_gaps, folder, ledger.ready_count * claim_bytes)
   Owner { ledger, journal: found.open(min_log_growth) }
 }
 
@@ -229,7 +229,7 @@ fn would_change(ledger: Ledger, request: Request) -> Bool {
     :act(id, :declare(declaration)) => ledger.would_declare(id, declaration)
     :act(id, :discard) => ledger.would_discard(id)
     :act(id, :correct) => ledger.would_correct(id)
-    :claim_next(_) => ledger.queue_size() > 0
+    :claim_next(_) => ledger.ready_count > 0
     :act(_, :status) | :read_feed(_, _, _) => false
   }
 }
@@ -399,7 +399,8 @@ fn count_that_fit(ledger: Ledger, requests: [Request], per_partition: u8) -> Siz
   claim never panics
   claim result <= requests.size
 
-  var bytes = ledger.queue_size() * claim_bytes + ledger.size() * version_bytes
+  proof ledger.bounds_ready_count()
+  var bytes = ledger.ready_count * claim_bytes + ledger.size() * version_bytes
   var doubled = Set<VersionId>()
   for at, request in requests {
     :act(id, action) = request else continue
