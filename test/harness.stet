@@ -44,6 +44,17 @@ pub fn kill(server: exec.Child) {
   if exec.stop(server, :kill, 10s) is not :killed(_) { panic("the server had already stopped") }
 }
 
+// Kills a server that has a folder, and starts another on it.
+pub fn restart_if_saved(
+  take server: exec.Child,
+  memory_limit: system.Setting,
+  folder: Str?,
+) -> exec.Child {
+  if folder is none { return server }
+  kill(server)
+  start(memory_limit, folder)
+}
+
 // Runs `script` against a new server, which then has to stop cleanly.
 pub fn with_server<E>(memory_limit: system.Setting, script: fn() fails E) {
   server = start(memory_limit)
@@ -114,15 +125,21 @@ pub fn fill(per_write: Int, line: fn(Int) -> Text) -> List<Int> {
   taken
 }
 
-// Sends that many lines, a thousand at a time. Each has to get OK.
-pub fn send_all(count: Int, line: fn(Int) -> Text) {
+// Adds small batches until not one more fits.
+pub fn fill_up() {
+  _ = fill(lines_per_write, number => "PARTITION j{number} 1 0 1")
+  _ = fill(1, number => "PARTITION k{number} 1 0 1")
+}
+
+// Sends that many lines, a thousand at a time. Each has to get a reply that begins with `reply`.
+pub fn send_all(count: Int, line: fn(Int) -> Text, reply: Str = "OK ") {
   var producer = connect()
   for first in 0..count by lines_per_write {
     size = min(lines_per_write, count - first)
     producer.send(List.filled_by(size, at => line(first + at)))
     for _ in 0..size {
-      reply = producer.receive()
-      if not reply.starts_with("OK ") { panic("{reply}") }
+      heard = producer.receive()
+      if not heard.starts_with(reply) { panic("{heard}") }
     }
   }
 }
