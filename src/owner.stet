@@ -399,6 +399,12 @@ fn count_that_fit(ledger: Ledger, requests: [Request], per_partition: u8) -> Siz
   claim never panics
   claim result <= requests.size
 
+  // A request is refused only if it's first, and doesn't fit. However little memory there is, a
+  // version that could be handed out can be withdrawn.
+  claim if requests.first() is some(:act(id, :correct)) and ledger.stage(id) is :released {
+    result > 0
+  }
+
   proof ledger.bounds_ready_count()
   var bytes = ledger.ready_count * claim_bytes + ledger.size() * version_bytes
   var doubled = Set<VersionId>()
