@@ -9,13 +9,14 @@ import server/mailbox { Ticket }
 import ./board { Board }
 import ./changes { Change }
 import ./fields { Name, VersionId }
+import ./growth
 import ./journal { Journal }
 import ./ledger { Ledger, Refusal }
 import ./protocol { Action }
 import ./replies
 
 // Generous estimates, for the longest names. test/full.stet checks them.
-const claim_bytes = 1536
+const claim_bytes = 1536  // It also covers a correction that comes in place of the claim.
 const version_bytes = 256
 const partition_bytes = 24
 
@@ -390,11 +391,7 @@ fn apply(edit ledger: Ledger, id: VersionId, action: Action) -> Text fails Refus
 }
 
 // How many of the requests, from the first on, the ledger has room for. That's decided before any
-// is saved, so each is taken to add all that it can.
-//
-// Claims are never refused, so that a full ledger can still be emptied. Their memory is set aside
-// here, and so is enough for the table of versions to double. A version's table of partitions
-// doubles when it outgrows a power of two. Nor is a discard refused, since it only frees memory.
+// is saved.
 fn count_that_fit(ledger: Ledger, requests: [Request], per_partition: u8) -> Size {
   claim never panics
   claim result <= requests.size
@@ -404,6 +401,19 @@ fn count_that_fit(ledger: Ledger, requests: [Request], per_partition: u8) -> Siz
   claim if requests.first() is some(:act(id, :correct)) and ledger.stage(id) is :released {
     result > 0
   }
+
+  count = count_that_fit_at_worst(ledger, requests, per_partition)
+  if count == requests.size { count } else { max(count, growth.count_without(ledger, requests)) }
+}
+
+// The same, if each is taken to add all that it can.
+//
+// Each ready version is either claimed or withdrawn, and neither is ever refused. So memory is set
+// aside for that here, and so is enough for the table of versions to double. A version's table of
+// partitions doubles when it outgrows a power of two.
+fn count_that_fit_at_worst(ledger: Ledger, requests: [Request], per_partition: u8) -> Size {
+  claim never panics
+  claim result <= requests.size
 
   proof ledger.bounds_ready_count()
   var bytes = ledger.ready_count * claim_bytes + ledger.size() * version_bytes
