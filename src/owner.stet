@@ -406,17 +406,20 @@ fn count_that_fit(ledger: Ledger, requests: [Request], per_partition: u8) -> Siz
   if count == requests.size { count } else { max(count, growth.count_without(ledger, requests)) }
 }
 
-// The same, if each is taken to add all that it can.
-//
-// Each ready version is either claimed or withdrawn, and neither is ever refused. So memory is set
-// aside for that here, and so is enough for the table of versions to double. A version's table of
-// partitions doubles when it outgrows a power of two.
+// The same, if each is taken to add all that it can. A version's table of partitions doubles when
+// it outgrows a power of two.
 fn count_that_fit_at_worst(ledger: Ledger, requests: [Request], per_partition: u8) -> Size {
   claim never panics
   claim result <= requests.size
 
-  proof ledger.bounds_ready_count()
-  var bytes = ledger.ready_count * claim_bytes + ledger.size() * version_bytes
+  // Whatever its version's size, a request that adds no partition fits while the ledger has room.
+  claim if requests.first() is some(first)
+      and result == 0
+      and not names_new_partition(ledger, first) {
+    config.has_memory_for_growth(bytes_set_aside(ledger)) returned false
+  }
+
+  var bytes = bytes_set_aside(ledger)
   var doubled = Set<VersionId>()
   for at, request in requests {
     :act(id, action) = request else continue
@@ -435,6 +438,19 @@ fn count_that_fit_at_worst(ledger: Ledger, requests: [Request], per_partition: u
   }
 
   requests.size
+}
+
+// Each ready version is either claimed or withdrawn, and neither is ever refused. So memory is set
+// aside for that, and so is enough for the table of versions to double.
+fn bytes_set_aside(ledger: Ledger) -> Int {
+  proof ledger.bounds_ready_count()
+  ledger.ready_count * claim_bytes + ledger.size() * version_bytes
+}
+
+spec fn names_new_partition(ledger: Ledger, request: Request) -> Bool {
+  :act(id, :declare(:partition(number, _))) = request else return false
+  version = ledger.versions.get(id) else return true
+  not version.partitions.has(number)
 }
 
 // The least power of two that isn't below the count.
