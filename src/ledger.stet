@@ -3,7 +3,7 @@
 must not panic
 
 import ./feeds { Feeds, Message }
-import ./fields { Name, VersionId }
+import ./fields { Name, Partition, VersionId }
 import ./version { Declaration, Totals, Version }
 
 // The correction of a claimed version: that claim's position, and how many there had been by then.
@@ -212,6 +212,10 @@ pub fn Ledger.size(self) -> Size { @versions.size }
 
 pub fn Ledger.partition_count(self, id: VersionId) -> Size {
   @versions.get(id)?.partitions.size else 0
+}
+
+pub fn Ledger.has_partition(self, id: VersionId, number: Partition) -> Bool {
+  @versions.get(id) is some(version) and version.partitions.has(number)
 }
 
 // Whether `declare` would do anything, as opposed to refusing or hearing it again.

@@ -407,7 +407,7 @@ fn count_that_fit(ledger: Ledger, requests: [Request], per_partition: u8) -> Siz
 }
 
 // The same, if each is taken to add all that it can. A version's table of partitions doubles when
-// it outgrows a power of two.
+// it outgrows a power of two, which takes a partition that it doesn't have yet.
 fn count_that_fit_at_worst(ledger: Ledger, requests: [Request], per_partition: u8) -> Size {
   claim never panics
   claim result <= requests.size
@@ -422,10 +422,12 @@ fn count_that_fit_at_worst(ledger: Ledger, requests: [Request], per_partition: u
   var bytes = bytes_set_aside(ledger)
   var doubled = Set<VersionId>()
   for at, request in requests {
+    invariant if at == 0 { bytes == bytes_set_aside(ledger) }
+
     :act(id, action) = request else continue
     if action is :status | :discard { continue }
 
-    if action is :declare(:partition(_, _)) {
+    if action is :declare(:partition(number, _)) and not ledger.has_partition(id, number) {
       count = ledger.partition_count(id)
       capacity = power_of_two_from(count)
       if count + at >= capacity and doubled.add(id) {
