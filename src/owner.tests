@@ -1,3 +1,5 @@
+import random
+import runtime
 import sim
 import tasks { StopReport }
 import ./version { Totals }
@@ -28,4 +30,56 @@ test "a caller that asks for messages that don't exist is stopped, and the ledge
       keeper.run()
     },
   )
+}
+
+// ## A full ledger
+
+// With so few names and numbers, these often meet.
+fn random_request(edit rng: random.Rng) -> Request {
+  id = VersionId { batch: "b{rng.below(5)}", number: 1 + rng.below(3) / 2 }
+  match rng.below(24) {
+    0..=10 => :act(id, :declare(:partition(rng.below(3), rng.below(2))))
+    11..=15 =>
+      :act(id, :declare(:complete(Totals { partitions: rng.below(3), rows: rng.below(3) })))
+    16..=18 => :act(id, :declare(:retract(rng.below(3))))
+    19 | 20 => :act(id, :correct)
+    21 => :act(id, :discard)
+    22 => :act(id, :status)
+    else => :claim_next("ann")
+  }
+}
+
+// Tries the request on a copy, and keeps that unless the ledger has grown. A version may only be
+// added in place of one that was ready.
+fn answer_when_full(edit model: Ledger, request: Request) -> Reply {
+  var after = copy model
+  reply = answer(edit after, request)
+  if request is :act(id, _) {
+    is_withdrawn = model.stage(id) is :released and after.stage(id) is :superseded
+    adds_version = after.size() > model.size() and not is_withdrawn
+    adds_partition = after.partition_count(id) > model.partition_count(id)
+    releases = after.ready_count > model.ready_count
+    if adds_version or adds_partition or releases { return :lines(replies.refusal(:full)) }
+  }
+
+  model = after
+  reply
+}
+
+test "a full ledger refuses just what would make it grow, alone or in a group" (seed: u64) {
+  var rng = random.new(seed), keeper = in_memory()
+  for _ in 0..40 { _ = answer(edit keeper.ledger, random_request(edit rng)) }
+
+  var model = copy keeper.ledger
+  requests = List.filled_by(40, _ => random_request(edit rng))
+  expected = requests.map(request => answer_when_full(edit model, request))
+
+  runtime.simulate_memory_shortage(true)
+  answers = if each(false, true) {
+    keeper.answer_all(requests)
+  } else {
+    requests.map(request => keeper.answer_in_memory([request]))
+  }
+
+  expect answers == expected and keeper.ledger.versions == model.versions
 }
