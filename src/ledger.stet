@@ -224,6 +224,12 @@ pub fn Ledger.would_declare(self, id: VersionId, declaration: Declaration) -> Bo
   not version.is_released and not version.agrees_with(declaration)
 }
 
+// Whether `declare` would add a version or a partition, or release a version.
+pub spec fn Ledger.would_grow(self, id: VersionId, declaration: Declaration) -> Bool {
+  version = @versions.get(id) else return may_create(id, declaration)
+  version.would_grow(declaration)
+}
+
 pub fn Ledger.would_correct(self, id: VersionId) -> Bool {
   @stage(id) is :released | :claimed and id.next() is not none
 }
@@ -234,7 +240,7 @@ pub fn Ledger.would_discard(self, id: VersionId) -> Bool {
 }
 
 // A batch's first PARTITION or COMPLETE creates its version 1. Only `correct` creates others.
-fn may_create(id: VersionId, declaration: Declaration) -> Bool {
+pub fn may_create(id: VersionId, declaration: Declaration) -> Bool {
   id.number == 1 and declaration is not :retract(_)
 }
 
@@ -256,6 +262,10 @@ pub fn Ledger.declare(edit self, id: VersionId, declaration: Declaration) {
   claim identical(@claimants, old @claimants) and identical(@feeds, old @feeds)
   claim if fails { identical(self, old self) }
   claim if not (old self).would_declare(id, declaration) { identical(self, old self) }
+  claim (old self).would_grow(id, declaration)
+    == (@size() > (old self).size()
+      or @partition_count(id) > (old self).partition_count(id)
+      or @ready_count > old @ready_count)
 
   proof @bounds_ready_count()
   if not @versions.has(id) and not may_create(id, declaration) { fail Refusal.unknown }

@@ -396,11 +396,8 @@ fn count_that_fit(ledger: Ledger, requests: [Request], per_partition: u8) -> Siz
   claim never panics
   claim result <= requests.size
 
-  // A request is refused only if it's first, and doesn't fit. However little memory there is, a
-  // version that could be handed out can be withdrawn.
-  claim if requests.first() is some(:act(id, :correct)) and ledger.stage(id) is :released {
-    result > 0
-  }
+  // A request is refused only if it's first, and doesn't fit.
+  claim if requests.first() is some(first) and result == 0 { growth.needs_room(ledger, first) }
 
   count = count_that_fit_at_worst(ledger, requests, per_partition)
   if count == requests.size { count } else { max(count, growth.count_without(ledger, requests)) }

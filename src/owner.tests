@@ -2,7 +2,7 @@ import random
 import runtime
 import sim
 import tasks { StopReport }
-import ./version { Totals }
+import ./version { Declaration, Totals }
 
 with Requests = mailbox.new(), Board = board.new()
 
@@ -82,4 +82,22 @@ test "a full ledger refuses just what would make it grow, alone or in a group" (
   }
 
   expect answers == expected and keeper.ledger.versions == model.versions
+}
+
+test "on a full ledger, commands that add nothing still share a write" {
+  var ledger = Ledger()
+  id = VersionId { batch: "a", number: 1 }
+  for number in 0..3 { ledger.declare(id, :partition(number, 1)) }
+  mends: List<Declaration> = [
+    :complete(Totals { partitions: 2, rows: 9 }),
+    :partition(0, 2),
+    :retract(2),
+    :partition(0, 3),
+    :partition(1, 7),
+    each(:partition(0, 2), :partition(2, 1), :complete(Totals { partitions: 2, rows: 10 })),
+  ]
+
+  runtime.simulate_memory_shortage(true)
+  group = mends.map(declaration => Request.act(id, :declare(declaration)))
+  expect count_that_fit(ledger, group, saved_partition_bytes) == mends.size - 1
 }

@@ -44,6 +44,36 @@ pub spec fn Version.records(self, before: Version, declaration: Declaration) -> 
   }
 }
 
+// Whether the declaration would add a partition, or release the version.
+pub spec fn Version.would_grow(self, declaration: Declaration) -> Bool {
+  not @is_released and grows(@partitions, @declared, declaration)
+}
+
+spec fn grows(
+  partitions: Map<Partition, Rows>,
+  declared: Totals?,
+  declaration: Declaration,
+) -> Bool {
+  if declaration is :partition(number, _) and not partitions.has(number) { return true }
+  totals = if declaration is :complete(latest) { latest } else { declared }
+  totals is some(expected) and adds_up(partitions_after(partitions, declaration), expected)
+}
+
+// Only proofs call this, so the copy is never made.
+fn partitions_after(
+  partitions: Map<Partition, Rows>,
+  declaration: Declaration,
+) -> Map<Partition, Rows> {
+  var after = copy partitions
+  match declaration {
+    :partition(number, rows) => after[number] = rows
+    :complete(_) => {}
+    :retract(number) => _ = after.swap_remove(number)
+  }
+
+  after
+}
+
 pub fn Version.new() -> Version {
   claim result.is_blank()
 
@@ -71,6 +101,8 @@ pub fn Version.agrees_with(self, declaration: Declaration) -> Bool {
 pub fn Version.declare(edit self, declaration: Declaration) {
   proved require not @is_released
   claim @records(old self, declaration)
+  claim (old self).would_grow(declaration)
+    == (@partitions.size > (old @partitions).size or @is_released)
 
   proof sum_bounds(@partitions.values(), rows => rows, 0, Int.max_value())
 
@@ -90,16 +122,82 @@ pub fn Version.declare(edit self, declaration: Declaration) {
     }
   }
 
-  @is_released =
-    @declared is some(totals) and matches(@partitions, @number_sum, @arrived_rows, totals)
+  @is_released = @declared is some(totals)
+    and matches(proof_only(@partitions), @partitions.size, @number_sum, @arrived_rows, totals)
+}
+
+// A version as it would be after some declarations, without a copy of its partitions.
+pub type Draft {
+  original: read Map<Partition, Rows>,
+  changed: Map<Partition, Rows?> = Map(),  // A retracted partition has none.
+  partitions: ProofOnly<Map<Partition, Rows>>,
+  size: Size,
+  arrived_rows: i128,
+  number_sum: Int,
+  declared: Totals?,
+}
+  claim every number: Partition {
+    @partitions.get(number) == rows_in(@original, @changed, number)
+  }
+  claim @size == @partitions.size
+  claim @arrived_rows == @partitions.values().sum()
+  claim @number_sum == @partitions.keys().sum()
+
+fn rows_in(
+  original: Map<Partition, Rows>,
+  changed: Map<Partition, Rows?>,
+  number: Partition,
+) -> Rows? {
+  if changed.get(number) is some(latest) { latest } else { original.get(number) }
+}
+
+pub fn Version.draft(self) -> Draft {
+  Draft {
+    original: @partitions,
+    partitions: proof_only(@partitions),
+    size: @partitions.size,
+    arrived_rows: @arrived_rows,
+    number_sum: @number_sum,
+    declared: @declared,
+  }
+}
+
+// Returns false if the declaration would add a partition or release the version. The draft is of no
+// use after that.
+pub fn Draft.declare(edit self, declaration: Declaration) -> Bool {
+  claim result == not grows(old @partitions, old @declared, declaration)
+
+  proof sum_bounds(@partitions.values(), rows => rows, 0, Int.max_value())
+  proof pigeonhole_in_range(@partitions.keys(), number => number, 0, max_partitions)
+
+  match declaration {
+    :partition(number, rows) => {
+      earlier = rows_in(@original, @changed, number) else return false
+      @arrived_rows += i128(rows) - earlier
+      @changed[number] = rows
+    }
+    :complete(totals) => @declared = totals
+    :retract(number) => if rows_in(@original, @changed, number) is some(rows) {
+      @size -= 1
+      @number_sum -= number
+      @arrived_rows -= rows
+      @changed[number] = none
+    }
+  }
+
+  @partitions = proof_only(partitions_after(@partitions, declaration))
+  totals = @declared else return true
+  not matches(@partitions, @size, @number_sum, @arrived_rows, totals)
 }
 
 fn matches(
-  partitions: Map<Partition, Rows>,
+  partitions: ProofOnly<Map<Partition, Rows>>,
+  size: Size,
   number_sum: Int,
   arrived_rows: i128,
   totals: Totals,
 ) -> Bool {
+  proved require size == partitions.size
   proved require number_sum == partitions.keys().sum()
   proved require arrived_rows == partitions.values().sum()
   claim result == adds_up(partitions, totals)
@@ -121,7 +219,7 @@ fn matches(
   proof least_sum(numbers)
 
   count = totals.partitions
-  partitions.size == count and arrived_rows == totals.rows and number_sum == count * (count - 1) / 2
+  size == count and arrived_rows == totals.rows and number_sum == count * (count - 1) / 2
 }
 
 // Of all sets of n partition numbers, 0 to n - 1 has the least sum, and no other ties with it. So

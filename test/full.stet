@@ -16,10 +16,11 @@ fn fill_and_empty() {
 
   if released < 5000 { panic("only {released} batches fit") }
 
-  // Other changes are refused too, and STATUS shows that none was made.
+  // A new partition is refused too, and STATUS shows that no change was made.
   (first, refused) = (name(0), name(released))
   producer.send(["PARTITION {refused} 1 0 0", "RETRACT {first} 1 0"])
-  for _ in 0..2 { producer.hears(full) }
+  producer.hears(full)
+  producer.hears("OK released partitions=0/0 rows=0/0")
   producer.send(["STATUS {first} 1", "STATUS {refused} 1"])
   producer.hears("OK released partitions=0/0 rows=0/0")
   producer.hears("ERR unknown (there's no such version)")
