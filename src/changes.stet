@@ -18,6 +18,15 @@ pub fn Change.weight(self) -> Size {
   if self is :declare(_, declarations) { declarations.size } else { 1 }
 }
 
+// Whether running it again may discard a version, as a RETRACT that empties one does.
+pub fn Change.may_free_a_table(self) -> Bool {
+  match self {
+    :declare(_, declarations) => declarations.last() is some(:retract(_))
+    :discard(_) => true
+    :correct(_) | :claim_next(_) => false
+  }
+}
+
 // Passes `emit` changes that build this ledger from an empty one, with nothing that was since
 // replaced. A claim takes the oldest version that's ready, so each version is declared only just
 // before it's claimed or corrected, and those that are still ready come after all of that.

@@ -139,10 +139,15 @@ pub spec fn Ledger.has_corrected(self, earlier: Ledger, id: VersionId) -> Bool {
 
 // Whether nothing has happened since `earlier`, though the queue may have been trimmed.
 pub spec fn Ledger.is_same_as(self, earlier: Ledger) -> Bool {
-  identical(@versions, earlier.versions)
+  @versions == earlier.versions
     and identical(@claimants, earlier.claimants)
     and identical(@feeds, earlier.feeds)
     and identical(@releases, earlier.releases)
+}
+
+// Whether it's just as it was, but for the spare room in its versions' tables.
+pub spec fn Ledger.differs_only_in_memory(self, earlier: Ledger) -> Bool {
+  @versions == earlier.versions and identical(self, Ledger { ..earlier, versions: @versions })
 }
 
 pub table Refusal | reason: Str {
@@ -297,7 +302,7 @@ pub fn Ledger.discard(edit self, id: VersionId) {
   claim identical(@claimants, old @claimants) and identical(@feeds, old @feeds)
   claim identical(@releases, old @releases)
   claim if fails { identical(self, old self) }
-  claim if not (old self).would_discard(id) { identical(self, old self) }
+  claim if not (old self).would_discard(id) { @differs_only_in_memory(old self) }
 
   version = @versions.get(id) else fail Refusal.unknown
   if version.is_released { fail Refusal.released }
@@ -309,8 +314,10 @@ pub fn Ledger.discard(edit self, id: VersionId) {
       @versions.shrink_to_fit()
       @most_versions = @versions.size
     }
-  } else if version.has_declarations() {
-    @versions[id] = Version()  // It has to stay, since it's what supersedes the one before.
+  } else {
+    // It has to stay, since it's what supersedes the one before. Even a blank one is replaced, to
+    // free the table of any partitions that were retracted.
+    @versions[id] = Version()
   }
 }
 

@@ -90,7 +90,7 @@ pub fn open(folder: Path, min_log_growth: Size) -> Owner {
   var ledger = Ledger(), has_gaps = false
   found = journal.read(folder, change => {
     replay(edit ledger, change)
-    if change is :discard(_) { has_gaps = true }
+    if change.may_free_a_table() { has_gaps = true }
     make_fit(edit ledger, edit has_gaps, folder, 0)
   })
 
@@ -211,6 +211,8 @@ fn Owner.answer_group(edit self, group: [Request]) -> List<Reply> {
   has_saved = @save(group)
   var answers = List<Reply>()
   for request in group {
+    invariant has_saved or @ledger.is_same_as(old @ledger)
+
     may_run = has_saved or not would_change(@ledger, request)
     answers.push(if may_run { answer(edit @ledger, request) } else { :unsaved })
   }
@@ -262,6 +264,12 @@ pub fn replay(edit ledger: Ledger, change: Change) {
   match change {
     :declare(id, declarations) => for declaration in declarations {
       _ = answer(edit ledger, :act(id, :declare(declaration)))
+
+      // Discarding an emptied version frees its table, but changes nothing, so it may not have been
+      // saved. It's done here, in case the later changes needed that room.
+      if declaration is :retract(_) and not ledger.would_discard(id) {
+        _ = answer(edit ledger, :act(id, :discard))
+      }
     }
     :discard(id) => _ = answer(edit ledger, :act(id, :discard))
     :correct(id) => _ = answer(edit ledger, :act(id, :correct))
@@ -357,7 +365,9 @@ fn page(ledger: Ledger, consumer: Name, from: Int, to: Int) -> Text {
 
 fn apply(edit ledger: Ledger, id: VersionId, action: Action) -> Text fails Refusal {
   claim if fails or action is :status { identical(ledger, old ledger) }
-  claim if not would_change(old ledger, :act(id, action)) { identical(ledger, old ledger) }
+  claim if not would_change(old ledger, :act(id, action)) {
+    ledger.differs_only_in_memory(old ledger)
+  }
 
   // A producer never hears OK for a change that wasn't made.
   claim if succeeds {
