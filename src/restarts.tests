@@ -4,6 +4,7 @@ import server/scenarios {
   start, write_bytes_until, write_file,
 }
 import codec
+import runtime
 import tasks
 import server/scenarios { read_file, run_command, write_bytes }
 import ./helpers { with_frequent_snapshots }
@@ -282,6 +283,32 @@ test "producers that share a slow disk each get their own replies, in a few writ
       reply = write_bytes_until("job {job}", lines, 1s, got => got.bytes().size >= expected.size)
       expect reply.bytes() == expected.bytes
     })
+  })
+}
+
+fn writes_so_far() -> u64 {
+  read_file_bytes("kept/ledger.count")?.le64(0) else panic("it's there")
+}
+
+test "jobs that mend a version in a full ledger at the same time still share writes" {
+  with_server(() => {
+    _ = send("job", List.filled_by(300, at => "PARTITION a 1 {at} 1"))
+    before = writes_so_far()
+    runtime.simulate_memory_shortage(true)
+    heard = tasks.map_index(3, job => {
+      retractions = List.filled_by(100, at => "RETRACT a 1 {100 * job + at}")
+      send("job {job}", retractions + ["PARTITION a 1 {100 * job} 1"])
+    })
+
+    for replies in heard {
+      expect replies.size == 101 and replies[..100].all(reply => reply.starts_with("OK open"))
+      expect replies[100] == "ERR full (the ledger has no room for it)"
+    }
+
+    expect writes_so_far() - before <= 15
+    runtime.simulate_memory_shortage(false)
+    restart(:kill)
+    expect send("job", ["STATUS a 1"]) == ["OK open partitions=0/? rows=0/?"]
   })
 }
 

@@ -9,6 +9,7 @@ import ./replies
 import ./session { Replaced, Session }
 
 const max_line_size = 1024
+const group_size_when_full = 32  // What memory is left then is for the connections.
 const never_woken = tasks.Notify.new()
 
 pub const options: listener.Options = listener.Options {
@@ -82,11 +83,12 @@ fn run_command(
 // Returns the action along with those that have arrived right behind it.
 fn gather(edit connection: Connection, take first: Request) -> List<Request> {
   var actions: List<Request> = [first]
-  if not config.has_memory_for_growth() { return actions }  // The rest is for the connections.
+  has_room = config.has_memory_for_growth()
+  most = if has_room { owner.group_size } else { group_size_when_full }
 
   // A read takes only 4 KB, and a wait of no time takes what else has arrived.
-  _ = connection.wait_for(never_woken, 0s, () => false)
-  while actions.size < owner.group_size { actions.push(take_action(edit connection) else break) }
+  if has_room { _ = connection.wait_for(never_woken, 0s, () => false) }
+  while actions.size < most { actions.push(take_action(edit connection) else break) }
   actions
 }
 

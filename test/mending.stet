@@ -1,5 +1,6 @@
 // Checks that a version can be mended, and a job can retry, when memory is short.
-import ./harness { check_reply, fill_up, send_all }
+import io
+import ./harness { check_claims, check_reply, fill, fill_up, send_all }
 
 const refused = "ERR released (a released version can't change)"
 
@@ -47,7 +48,36 @@ fn a_full_ledger_takes_what_adds_nothing(folder: Str?, per_write: Int) {
   harness.stop(server)
 }
 
+fn writes_in(folder: Path) -> u64 {
+  io.read("{folder}/ledger.count").le64(0) else panic("the count is cut short")
+}
+
+// The long name makes the replacements enough traffic for a snapshot.
+fn a_large_version_is_mended_in_a_full_ledger() {
+  (batch, size, kept) = ("b".repeat(128), 200_000, 100_000)
+  first = harness.start("32M", "mended")
+  send_all(1, _ => "COMPLETE ready 1 0 0")
+  send_all(size, at => "PARTITION {batch} 1 {at} 1")
+  _ = fill(1000, at => "PARTITION o{at / 2048} 1 {at % 2048} 1")
+  fill_up()
+
+  before = writes_in("mended")
+  send_all(1, _ => "COMPLETE {batch} 1 {kept} {3 * kept}")
+  send_all(size - kept, at => "RETRACT {batch} 1 {kept + at}", reply: "OK mismatch")
+  send_all(kept, at => "PARTITION {batch} 1 {at} 2", reply: "OK mismatch")
+  writes = writes_in("mended") - before
+  if writes > 20_000 { panic("{size} commands took {writes} writes") }
+  harness.kill(first)
+
+  second = harness.start("32M", "mended")
+  counts = "partitions={kept}/{kept} rows={2 * kept}/{3 * kept}"
+  check_reply("STATUS {batch} 1", "OK mismatch {counts}")
+  check_claims(1, _ => "ready 1 partitions=0 rows=0")
+  harness.stop(second)
+}
+
 fn main() {
+  a_large_version_is_mended_in_a_full_ledger()
   for per_write in [1, 6] {
     a_full_ledger_takes_what_adds_nothing(none, per_write)
     a_full_ledger_takes_what_adds_nothing("full{per_write}", per_write)
