@@ -411,11 +411,6 @@ proof fn first_ready_in_order(
   }
 
   claim releases.first_where(id => is_ready(versions, claimants, id)) == queue[0]
-
-  if releases.find_where(id => is_ready(versions, claimants, id)) is some(at) {
-    prove place_in(releases, releases[at]) <= at <= place_in(releases, queue[0])
-    prove queue.find(releases[at]) == 0
-  }
 }
 
 // Hands the consumer the oldest version that's ready, or returns none if there isn't one.
