@@ -1,7 +1,7 @@
 # Notes
 
 ## Open questions
-- Should a DISCARD of version 2 or later make that version unknown? It doesn't, since that would undo the correction that created it, and break rules 5 and 7. It leaves the version as CORRECT did, open and empty, which is what the server knew of it before its first declaration.
+None. REVIEWS.md has some matters for the owner to decide.
 
 ## What must always hold
 1. I'm never handed a batch unless every partition has arrived, and their rows add up to the declared total.
@@ -14,9 +14,11 @@
 8. A command of mine that was never answered is done wholly or not at all, and a crash never keeps a later one and loses an earlier one.
 9. A command that gets `ERR storage` has changed nothing, then or after a restart.
 10. The server never starts with an empty or older ledger in place of a damaged one, and a start that's refused leaves the saved data as it was.
-11. A ledger opens under the memory limit that it was written under, and all of it can be claimed.
+11. A ledger opens under the memory limit that it was written under, and all of it can be claimed, whatever it accepted while it was full.
 12. Nothing that was declared of a version before its discard counts toward its release afterwards.
 13. A DISCARD that's refused changes nothing.
+14. I can always withdraw a released batch that nobody has claimed, however full the ledger is.
+15. I never get `ERR full` for a command that would add no partition or version, and release nothing.
 
 ## Other rules
 - A partition whose number is at or past the declared count holds its version back, even if the others add up.
@@ -33,11 +35,13 @@
 - A waiting consumer gets its notices at once, and keeps its place. It loses the place if it disconnects or closes its sending side. Commands that it sends after CLAIM run once the wait is over.
 - A connection that hasn't sent CONSUMER is closed after a minute of silence. A consumer may be silent for as long as it likes, but is dropped if it stops reading: after 30 seconds in a CLAIM, and a minute otherwise.
 - Commands are in upper case, numbers are plain digits, and a line may end in CR LF. Only spaces separate fields, so a field with a tab beside it is invalid. A blank line isn't a command, so it closes the connection. A line that's cut off by a disconnect isn't run.
-- A released version is never removed from the ledger. Near the memory limit (`STET_MEMORY`), every producer's command but STATUS and DISCARD gets `ERR full`, even a CORRECT, while claims carry on. A DISCARD makes room, and so does a higher limit. A PARTITION that would double a large version's memory is refused sooner, and with `--data` sooner still: a million partitions need about 54 MB.
+- A released version is never removed from the ledger. The ledger is full once it takes 70% of the memory limit, with what's set aside to claim or withdraw each version that's ready. A new partition that would double a large version's memory is refused sooner, and with `--data` sooner still: a million partitions need about 54 MB.
+- A RETRACT makes no room. The version keeps that memory until it's discarded, though a restart may free it sooner.
+- With `--data`, a full ledger saves changes in smaller groups, and each command that gets `ERR full` ends one. So a stream that mixes the two is much slower than usual.
 - The memory that a DISCARD frees can hold other batches of about the same size. If it lies scattered among versions that are kept, it may not hold larger or smaller ones until more is discarded.
 - There's room for eight connections for each MB of the memory limit, if there are enough file descriptors, and the next gets `BYE busy`. None are kept for producers. One that floods the server or leaves its replies unread can take 200 KB, and a crowd of those can get any connection reset.
 - A shutdown takes at most four seconds. A client that isn't reading by then is reset, perhaps partway through a line. With `--data`, a write or a snapshot that's under way finishes first, and holds up every client until it does.
-- While the disk is full, a command that would change nothing gets its usual reply. That covers a STATUS, a repeat, a refusal and a CLAIM with nothing ready. A CLAIM that gets `ERR storage` loses its place in line.
+- While the disk is full, a command that would change nothing gets its usual reply. That covers a STATUS, a repeat, a refusal, a DISCARD of a later version that's already empty, and a CLAIM with nothing ready. A CLAIM that gets `ERR storage` loses its place in line.
 - If a failed write can't be taken back off the disk, the server stops at once with exit code 1, and closes every connection with no reply.
 - The folder's size follows what the ledger holds, and not the traffic. After a DISCARD it shrinks only at the next snapshot, once the log has grown by 4 MB and by the size of the last one.
 - A memory limit is too low if the saved ledger, with what's set aside for its claims, takes over three quarters of it. Until the next snapshot, a start also has to load what was discarded, so a DISCARD doesn't allow a lower limit at once.

@@ -67,6 +67,17 @@ Give each worker its own name, since a CONSUMER replaces any connection that has
 
 When the server closes a connection, it may first send `BYE idle`, `BYE replaced`, `BYE busy` or `BYE stopping`.
 
+### A full ledger
+Near the memory limit (`STET_MEMORY`), only these can get `ERR full`:
+- A PARTITION that adds a partition.
+- A COMPLETE that creates a batch.
+- A PARTITION, COMPLETE or RETRACT that would release a version.
+- A CORRECT of a version that's been claimed.
+
+Every other command gets its usual reply, even if it's sent with many others. So you can still repeat a declaration, replace or retract one short of a release, and claim what's ready. A CORRECT always withdraws a version that nobody has claimed. The one exception has nothing to do with memory: version 1,000,000,000 can have no successor, so its CORRECT gets `ERR full`.
+
+To make room, discard what isn't needed, or restart with `--data` and a higher limit.
+
 ## Keeping the ledger
 With `--data FOLDER`, every change is on the disk before anyone hears of it. The folder is created if it's missing. After a shutdown, a kill or a power cut, the server loads all of it and then prints `listening on`. Connections and places in line aren't kept, so a consumer sends CONSUMER with its usual `seen`, and claims again. A command that got no reply was done wholly or not at all, and STATUS or the consumer's messages say which.
 
@@ -92,11 +103,13 @@ These hold for the ledger (src/ledger.stet, version.stet and feeds.stet), whatev
 - A version has at most one claimant, who never changes. That consumer's messages have one BATCH for it, and nobody else's have any.
 - A released version's partitions and totals never change. It can be corrected once, unless it's version 1,000,000,000. That creates the next version, empty, and changes no other's partitions or totals. A correction is never undone.
 - If a claimed version is corrected, its claimant's messages have exactly one notice of that. There are no other notices.
+- The count of versions that are ready, for which memory is set aside, is exact.
 - A message is never removed or renumbered.
 - A status has the version's true stage, counts and claimant.
 
 One task, the owner, runs every command on the ledger (src/owner.stet). What follows is proved of its separate steps. That each command goes through those steps, unchanged, is only tested.
 - When it runs a declaration, a discard or a correction, it answers `OK` only if the change has been made. A STATUS or a refused command leaves the ledger as it was.
+- It turns a command away for lack of memory only if that would add a partition or a version, release a version, or correct a claimed one. If it adds no partition, the size of its version makes no difference.
 - It tells the connections whenever a consumer has new messages, with their true number, and whether any version is ready to claim.
 - Asked for a range of a consumer's messages, it gives each one once, in order, with the number and text that are shown above. A BATCH has the declared counts.
 - With `--data`, it saves commands in groups (src/journal.stet). A group changes the ledger only after the log has confirmed that its commands are saved, in order. None of them then gets `ERR storage`.
@@ -114,16 +127,17 @@ The proofs stop at those parts. Nothing is proved of the connections (src/talk.s
 - That the consumer who has waited longest is served first.
 - The text of `OK` and `ERR` replies, timeouts and shutdown.
 - That a command stays quick on a batch of a million partitions.
-- That the owner accepts every command that the ledger would, until it's full. REVIEWS.md has a case where it doesn't.
+- That the owner accepts every command that the ledger would, until it's full or a large version would double.
+- That a full ledger lets in nothing that needs room, even in a group, and that what's set aside is enough to claim or withdraw every version that's ready.
 - That a full ledger can still be emptied, even with every connection in use.
 - That a full ledger takes a DISCARD, and that the memory can be used again.
 - That a restart brings back the same ledger, from the log or a snapshot, and so that the rules above hold across restarts. That a change which got `ERR storage` doesn't come back.
 - That with `--data`, every change goes into a group, and so is saved. That a command which gets `ERR full` there changes nothing.
-- Refusing a damaged or busy folder, opening a full ledger, the folder's size, and the speed of saving and loading.
+- Refusing a damaged or busy folder, opening a full ledger, the room that's left after a restart, the folder's size, and the speed of saving and loading.
 
 src/main_model.tests compares what clients hear with a plain model, with and without restarts, and races.tests runs producers and consumers at the same time. crashes.tests does that while the server is killed, loses power or has its disk fail.
 
 ## The code
-src/talk.stet handles a connection, with protocol.stet to parse its lines and replies.stet to word the answers. It passes commands to the one task in owner.stet, which holds the ledger. That task posts its news in board.stet, which wakes the consumers' connections in session.stet.
+src/talk.stet handles a connection, with protocol.stet to parse its lines and replies.stet to word the answers. It passes commands to the one task in owner.stet, which holds the ledger. That task posts its news in board.stet, which wakes the consumers' connections in session.stet. When memory is short, growth.stet works out which commands can still go ahead.
 
 With `--data`, the owner saves each group of commands through journal.stet before it runs them. changes.stet has their saved form, and writes a whole ledger as commands, for the snapshots that keep the log short. If discards leave a starting server short of memory, it builds the ledger afresh from such a snapshot.
