@@ -1,7 +1,7 @@
 # Batch Handoff Ledger
 A TCP server that hands batches from producers to consumers. It releases a batch once its partitions add up, gives it to one consumer, and tells that consumer if a correction supersedes it.
 
-With `--data FOLDER` the ledger survives a restart. Without it, a restart empties it. There's no sign-in, so listen only where every client is trusted.
+With `--data FOLDER` the ledger survives a restart. Without it, a restart empties it. There's no sign-in, so listen only where every client is trusted. Anyone who can reach the port may declare, discard, correct, and use any consumer's name.
 
     stet build
     tmp/main --listen 127.0.0.1:7000 --data data
@@ -25,7 +25,7 @@ That prints:
     SUPERSEDED 2 orders 1 by=2
 
 ## The protocol
-A command is a line of up to 1,024 bytes, with spaces between its fields. Each gets one reply, in order, which begins with `OK` or `ERR`. You may send several at once, but read the replies as you go, such as after every thousand lines, since the server stops reading while they pile up. A name is 1 to 128 printable ASCII characters. A batch's versions count from 1, and its partitions, of which there can be a million, from 0.
+A command is a line of up to 1,024 bytes, with spaces between its fields. Each gets one reply, in order, which begins with `OK` or `ERR`. You may send several at once, but read the replies as you go, such as after every thousand lines. After about 11,000 unread replies the server stops reading, and a minute later it resets the connection, with the rest not run. A name is 1 to 128 printable ASCII characters. A batch's versions count from 1, and its partitions, of which there can be a million, from 0.
 
 ### Producers
 | Command | What it does |
@@ -39,11 +39,11 @@ A command is a line of up to 1,024 bytes, with spaces between its fields. Each g
 
 The first four reply `OK stage partitions=arrived/declared rows=arrived/declared`, followed by `claimant=name` if there is one. The stage is `open` (no COMPLETE yet), `waiting` (too few partitions), `mismatch`, `released`, `claimed` or `superseded`.
 
-Until a version is released, a declaration replaces any earlier one of the same thing, which is how to mend a mismatch. After that, a repeat is accepted and a change is refused.
+A partition whose number is at or past the declared count holds its version back, even if the others add up. Until a version is released, a declaration replaces any earlier one of the same thing, which is how to mend a mismatch. After that, a repeat is accepted and a change is refused.
 
-**Use DISCARD before you rerun a run that failed,** or its partitions count toward the rerun, and can hold the version back or release it too soon. Stop the failed run's jobs first, since anything that they declare later still counts, and wait for `OK discarded` before you start again. It also removes a batch with a mistyped name, and makes room in a full ledger, where it never gets `ERR full`.
+**Use DISCARD before you rerun a run that failed,** or its partitions count toward the rerun, and can hold the version back or release it too soon. Stop the failed run's jobs first, since anything that they declare later still counts, and wait for `OK discarded` before you start again. Don't send it again after that, or it throws away what the rerun has declared. DISCARD also removes a batch with a mistyped name, and makes room in a full ledger, where it never gets `ERR full`.
 
-A discarded version 1 is unknown until it's declared again. A later version is left open and empty, as CORRECT made it, and the one before it stays superseded. A version that's `released`, `claimed` or `superseded` gets `ERR released`, so use CORRECT for that. One that the server doesn't know gets `ERR unknown`.
+A discarded version 1 is unknown until it's declared again. A later version is left open and empty, as CORRECT made it, so another DISCARD of it gets `OK discarded` too. The one before it stays superseded. A version that's `released`, `claimed` or `superseded` gets `ERR released`, so use CORRECT for that. One that the server doesn't know gets `ERR unknown`.
 
 ### Consumers
 | Command | What it does |
