@@ -1,17 +1,10 @@
 // Clients act at the same time while the server is killed, loses power or has its disk fail, at
 // each of its writes in turn. What they were told then has to hold.
 import tasks
-import server/scenarios { power_loss, start, wait, write_bytes }
-import ./helpers { with_frequent_snapshots }
+import server/scenarios { start, wait }
+import ./helpers { restart, send, send_despite_crashes, with_server }
 
 with scenarios
-
-// Returns the whole lines that come back.
-fn send(connection: Str, lines: [Text]) -> List<Text> {
-  text = lines.map(line => "{line}\n").join("")
-  heard = write_bytes(connection, text, 1s).bytes().utf8_lossy()
-  heard.lines()[..heard.count("\n")].map(line => copy line)
-}
 
 fn status(batch: Str) -> Text { send("auditor", ["STATUS {batch} 1"])[0] }
 
@@ -45,25 +38,26 @@ fn check_claim(consumer: Str, heard: [Text], feed: [Text]) {
 }
 
 test "whatever fails, all that a client was told is still so" {
-  with_frequent_snapshots(() => {
+  with_server(:snapshots, () => {
     _ = send("setup", ["COMPLETE taken 1 0 0", "COMPLETE ready 1 0 0"])
     _ = send("ann", ["CONSUMER ann 0", "CLAIM"])
     _ = send("bo", ["CONSUMER bo 0"])
 
     (job, watched, ann, bo) = simulate(
       () => tasks.all(
-        () => send("job", ["COMPLETE x 1 0 1", "CORRECT taken 1", "COMPLETE y 1 0 1"]),
-        () => send("watcher", ["STATUS x 1"]),
-        () => send("ann", ["CLAIM 0"]),
-        () => send("bo", ["CLAIM 0"]),
+        () => send_despite_crashes("job", [
+          "COMPLETE x 1 0 1", "CORRECT taken 1", "COMPLETE y 1 0 1",
+        ]),
+        () => send_despite_crashes("watcher", ["STATUS x 1"]),
+        () => send_despite_crashes("ann", ["CLAIM 0"]),
+        () => send_despite_crashes("bo", ["CLAIM 0"]),
       )
     )
 
     // A failed sync may have left bytes that only seem to be saved, so build on them first.
     expect send("later", ["COMPLETE z 1 0 1"]) == ["OK mismatch partitions=0/0 rows=0/1"]
     before = ["x", "taken", "y", "ready", "z"].map(batch => send("later", ["STATUS {batch} 1"])[0])
-    power_loss()
-    start([])
+    restart(:power_cut, [])
     expect ["x", "taken", "y", "ready", "z"].map(batch => status(batch)) == before
 
     is_corrected = status("taken").starts_with("OK superseded ")
@@ -84,21 +78,20 @@ test "whatever fails, all that a client was told is still so" {
 
 // The lead gives up on a run just as its last job reports.
 test "whatever fails, a version is either discarded or released, and stays so" {
-  with_frequent_snapshots(() => {
+  with_server(:snapshots, () => {
     _ = send("setup", ["PARTITION run 1 0 3", "COMPLETE run 1 2 7"])
     _ = send("ann", ["CONSUMER ann 0"])
 
     (lead, job, ann) = simulate(
       () => tasks.all(
-        () => send("lead", ["DISCARD run 1"]),
-        () => send("job", ["PARTITION run 1 1 4"]),
-        () => send("ann", ["CLAIM 0"]),
+        () => send_despite_crashes("lead", ["DISCARD run 1"]),
+        () => send_despite_crashes("job", ["PARTITION run 1 1 4"]),
+        () => send_despite_crashes("ann", ["CLAIM 0"]),
       )
     )
 
     before = send("later", ["STATUS run 1"])[0]
-    power_loss()
-    start([])
+    restart(:power_cut, [])
     expect status("run") == before
 
     // Whether the discard and the partition were done.
@@ -125,7 +118,7 @@ test "whatever fails, a version is either discarded or released, and stays so" {
 }
 
 test "a start that's cut short, even the first, leaves a folder that opens" {
-  with_frequent_snapshots(autostart: false, () => {
+  with_server(:snapshots, autostart: false, () => {
     has_data = each(false, true)
     if has_data {
       start([])

@@ -1,8 +1,7 @@
 // Runs generated steps on the real server and on a plain model of README.md, and compares every
 // line that each client hears.
-import server/scenarios { close, kill, power_loss, start, write_bytes }
-import ./helpers { with_frequent_snapshots }
-import ./main
+import server/scenarios { close }
+import ./helpers { Stop, released, restart, send, with_server }
 
 with scenarios
 
@@ -19,10 +18,7 @@ type Step =
 
 type Steps = List<Step> where 20 <= it.size <= 40
 
-// Sends the text, and returns the lines that come at once. Nothing here should have to wait.
-fn exchange(connection: Str, text: Str) -> List<Text> {
-  write_bytes(connection, text, 10ms).bytes().utf8_lossy().lines().map(line => copy line)
-}
+const at_once = 10ms  // No reply here should have to wait.
 
 data Consumer {
   feed: List<Text> = [],
@@ -78,7 +74,7 @@ fn Model.release(edit self, batch: Int) {
   }
 
   id = "b{batch} {version}"
-  expect exchange("job", "PARTITION {id} 0 {rows}\nCOMPLETE {id} 1 {rows}\n").last() == reply
+  expect send("job", ["PARTITION {id} 0 {rows}", "COMPLETE {id} 1 {rows}"], at_once).last() == reply
   if @latest_release(batch) is none { @releases.push(Release { batch, version }) }
   @serve_line()
 }
@@ -86,9 +82,9 @@ fn Model.release(edit self, batch: Int) {
 // Any partition that outlived this would hold back the next release of the batch.
 fn Model.discard_a_run(self, batch: Int) {
   id = "b{batch} {@versions[batch]}"
-  replies = exchange("job", "PARTITION {id} 1 7\nCOMPLETE {id} 2 7\nDISCARD {id}\n")
+  replies = send("job", ["PARTITION {id} 1 7", "COMPLETE {id} 2 7", "DISCARD {id}"], at_once)
   if @latest_release(batch) is not none {
-    expect replies == List<Text>.filled(3, "ERR released (a released version can't change)")
+    expect replies == List<Text>.filled(3, released)
     return
   }
 
@@ -98,7 +94,8 @@ fn Model.discard_a_run(self, batch: Int) {
 
 fn Model.correct(edit self, batch: Int) {
   version = @versions[batch]
-  [reply] = exchange("job", "CORRECT b{batch} {version}\n") else panic("a command has one reply")
+  [reply] =
+    send("job", ["CORRECT b{batch} {version}"], at_once) else panic("a command has one reply")
   release = @latest_release(batch) else {
     expect reply.starts_with(if version == 1 { "ERR unknown (" } else { "ERR unreleased (" })
     return
@@ -111,11 +108,11 @@ fn Model.correct(edit self, batch: Int) {
   }
 }
 
-// Sends the text on the consumer's connection, which then has to hear just what's due.
-fn Model.hear(edit self, who: Int, text: Str = "") {
+// Sends the lines on the consumer's connection, which then has to hear just what's due.
+fn Model.hear(edit self, who: Int, lines: [Text] = []) {
   edit consumer = @consumers[who]
   connection = consumer.connection else return
-  expect exchange(connection, text) == consumer.due
+  expect send(connection, lines, at_once) == consumer.due
   consumer.due.clear()
   consumer.heard = consumer.feed.size
 }
@@ -130,7 +127,7 @@ fn Model.claim_next(edit self, who: Int, will_wait: Bool) {
     @consumers[who].due.push("OK none")
   }
 
-  @hear(who, if will_wait { "CLAIM\n" } else { "CLAIM 0\n" })
+  @hear(who, [if will_wait { "CLAIM" } else { "CLAIM 0" }])
 }
 
 fn Model.connect(edit self, who: Int, lost: Int) {
@@ -141,10 +138,10 @@ fn Model.connect(edit self, who: Int, lost: Int) {
   seen = max(consumer.heard - lost, 0)
   consumer.due.push("OK unseen={consumer.feed.size - seen}")
   consumer.due.extend(consumer.feed[seen..])
-  @hear(who, "CONSUMER c{who} {seen}\n")
+  @hear(who, ["CONSUMER c{who} {seen}"])
 
   if replaced is some(connection) {
-    expect exchange(connection, "") == ["BYE replaced"]
+    expect send(connection, [], at_once) == ["BYE replaced"]
     close(connection)
   }
 }
@@ -169,7 +166,7 @@ fn Model.take_step(edit self, step: Step) {
 }
 
 test "every client hears what a plain model says" (steps: Steps) {
-  scenarios.run(main.main, settings: ["--listen", "127.0.0.1:8090"], () => {
+  with_server(:in_memory, () => {
     var model = Model {}
     for step in steps { model.take_step(step) }
 
@@ -179,23 +176,22 @@ test "every client hears what a plain model says" (steps: Steps) {
 }
 
 // Only the connections and the places in line are lost.
-fn Model.restart(edit self, cuts_power: Bool) {
-  _ = exchange("job", "")
-  if cuts_power { power_loss() } else { kill() }
-  close("job")
+fn Model.restart(edit self, how: Stop) {
+  restart(how, ["job"])
   for who in 0..3 { @disconnect(who) }
-  start([])
 }
 
 test "with --data, they hear the same through crashes and snapshots" (steps: Steps, offset: Few) {
-  with_frequent_snapshots(() => {
+  with_server(:snapshots, () => {
     var model = Model {}
     for at, step in steps {
       model.take_step(step)
-      if at % 6 == offset { model.restart(cuts_power: at % 12 < 6) }
+      if at % 6 == offset {
+        model.restart(if at % 12 < 6 { :power_cut } else { :kill })
+      }
     }
 
-    model.restart(cuts_power: true)
+    model.restart(:power_cut)
     for who in 0..3 { model.connect(who, 0) }
   })
 }

@@ -1,44 +1,16 @@
 // These tests run the real main with --data, on a simulated disk.
 import server/scenarios {
-  checkpoint, close, kill, power_loss, read_file_bytes, remove_file, send_sigterm, set_disk_fault,
-  start, write_bytes_until, write_file,
+  checkpoint, close, kill, read_file_bytes, remove_file, send_sigterm, set_disk_fault, start,
+  write_bytes_until, write_file,
 }
 import codec
 import runtime
 import tasks
 import server/scenarios { read_file, run_command, write_bytes }
-import ./helpers { with_frequent_snapshots }
+import ./helpers { Stop, full, released, restart, send, storage, unknown, with_server }
 import ./main
 
 with scenarios
-
-const storage = "ERR storage (the disk is full or failing, so nothing was changed)"
-
-fn with_server(scenario: fn()) {
-  scenarios.run(main.main, settings: ["--listen", "127.0.0.1:8090", "--data", "kept"], scenario)
-}
-
-// Sends lines on the named connection, which stays open, and returns the lines that come back.
-fn send(connection: Str, lines: [Text]) -> List<Text> {
-  text = lines.map(line => "{line}\n").join("")
-  write_bytes(connection, text, 1s).bytes().utf8_lossy().lines().map(line => copy line)
-}
-
-const connections: List<Text> = ["job", "ann", "bo"]
-
-type Stop = kill | power_cut | shutdown
-
-fn restart(how: Stop) {
-  for connection in connections { _ = send(connection, []) }  // Only an open one can be closed.
-  match how {
-    :kill => kill()
-    :power_cut => power_loss()
-    :shutdown => send_sigterm()
-  }
-
-  for connection in connections { close(connection) }
-  start([])
-}
 
 // ## What comes back
 
@@ -53,10 +25,8 @@ fn a_claim_comes_back(how: Stop) {
   expect send("ann", ["CONSUMER ann 0", "CLAIM"])
     == ["OK unseen=0", "BATCH 1 orders 1 partitions=2 rows=600", "OK claimed"]
   restart(how)
-  expect send("job", ["COMPLETE orders 1 2 600", "PARTITION orders 1 1 351"]) == [
-    "OK claimed partitions=2/2 rows=600/600 claimant=ann",
-    "ERR released (a released version can't change)",
-  ]
+  expect send("job", ["COMPLETE orders 1 2 600", "PARTITION orders 1 1 351"])
+    == ["OK claimed partitions=2/2 rows=600/600 claimant=ann", released]
   expect send("bo", ["CONSUMER bo 0", "CLAIM 0"]) == ["OK unseen=0", "OK none"]
 }
 
@@ -95,7 +65,7 @@ fn what_was_replaced_stays_gone(how: Stop) {
 }
 
 test "the ledger comes back after a kill, a power cut or a shutdown" {
-  with_server(() => {
+  with_server(:saved, () => {
     how = each(Stop.all)
     an_unfinished_version_comes_back(how)
     a_claim_comes_back(how)
@@ -112,7 +82,7 @@ fn check_refuses(folder: Str) {
 }
 
 test "a second server can't use the folder" {
-  with_server(() => {
+  with_server(:saved, () => {
     _ = send("job", ["COMPLETE m 1 0 0"])
     check_refuses("kept")
     expect send("job", ["STATUS m 1"]) == ["OK released partitions=0/0 rows=0/0"]
@@ -127,9 +97,6 @@ test "a plain file isn't a folder" {
 }
 
 // ## Discards
-
-const unknown = "ERR unknown (there's no such version)"
-const released = "ERR released (a released version can't change)"
 
 fn a_failed_run_is_discarded_and_run_again() {
   _ = send("job", ["PARTITION orders 1 0 100", "PARTITION orders 1 1 150"])
@@ -175,7 +142,7 @@ fn a_discard_keeps_its_place_in_a_write(how: Stop) {
 }
 
 test "only a version that isn't released can be discarded, and it stays gone" {
-  with_server(() => {
+  with_server(:saved, () => {
     a_failed_run_is_discarded_and_run_again()
     a_released_version_is_kept()
     a_mistyped_batch_is_forgotten()
@@ -185,7 +152,7 @@ test "only a version that isn't released can be discarded, and it stays gone" {
 }
 
 test "a full disk refuses a discard, unless it would change nothing" {
-  with_server(() => {
+  with_server(:saved, () => {
     _ = send("job", ["COMPLETE a 1 0 0", "CORRECT a 1", "PARTITION b 1 0 5"])
     set_disk_fault(:full)
     expect send("job", ["DISCARD b 1", "DISCARD a 1", "DISCARD a 2", "DISCARD c 1"])
@@ -209,7 +176,7 @@ const older_log: List<Text> = [
 ]
 
 test "a folder from before DISCARD opens, and what's in it can be discarded" {
-  with_server(() => {
+  with_server(:saved, () => {
     kill()
     for (name, hex) in [("0", older_log.join("")), ("count", "0300000000000000e3356c57")] {
       write_file("kept/ledger.{name}", codec.from_hex(hex) else panic("it's hex"))
@@ -233,7 +200,7 @@ test "a folder from before DISCARD opens, and what's in it can be discarded" {
 // ## Commands that share a write
 
 test "commands that arrive together are each answered, in order, up to one that can't be run" {
-  with_server(() => {
+  with_server(:saved, () => {
     ending = each("\n", "\r\n")
     lines: List<Text> = [
       "PARTITION a 1 0 5",
@@ -265,7 +232,7 @@ test "commands that arrive together are each answered, in order, up to one that 
 }
 
 test "a line that's cut off isn't run with those before it" {
-  with_server(() => {
+  with_server(:saved, () => {
     _ = write_bytes("job", "PARTITION a 1 0 5\nPARTITION a 1 1 25", 1s)
     close("job")
     expect send("job", ["STATUS a 1"]) == ["OK open partitions=1/? rows=5/?"]
@@ -273,7 +240,7 @@ test "a line that's cut off isn't run with those before it" {
 }
 
 test "producers that share a slow disk each get their own replies, in a few writes" {
-  with_server(() => {
+  with_server(:saved, () => {
     set_disk_fault(:slow(100ms))
     _ = tasks.map_index(4, job => {
       count = 1 + 400 * job
@@ -291,7 +258,7 @@ fn writes_so_far() -> u64 {
 }
 
 test "jobs that mend a version in a full ledger at the same time still share writes" {
-  with_server(() => {
+  with_server(:saved, () => {
     _ = send("job", List.filled_by(300, at => "PARTITION a 1 {at} 1"))
     before = writes_so_far()
     runtime.simulate_memory_shortage(true)
@@ -302,7 +269,7 @@ test "jobs that mend a version in a full ledger at the same time still share wri
 
     for replies in heard {
       expect replies.size == 101 and replies[..100].all(reply => reply.starts_with("OK open"))
-      expect replies[100] == "ERR full (the ledger has no room for it)"
+      expect replies[100] == full
     }
 
     expect writes_so_far() - before <= 15
@@ -315,7 +282,7 @@ test "jobs that mend a version in a full ledger at the same time still share wri
 // ## A full or failing disk
 
 test "a full disk refuses every change, answers everything else, and then recovers" {
-  with_server(() => {
+  with_server(:saved, () => {
     _ = send("job", ["COMPLETE a 1 0 0", "COMPLETE b 1 0 0", "PARTITION c 1 0 5"])
     _ = send("ann", ["CONSUMER ann 0", "CLAIM"])
     set_disk_fault(:full)
@@ -326,7 +293,7 @@ test "a full disk refuses every change, answers everything else, and then recove
       storage,
       "OK open partitions=1/? rows=5/?",
       "ERR unreleased (only a released version can be corrected)",
-      "ERR unknown (there's no such version)",
+      unknown,
     ]
 
     set_disk_fault(:ok)
@@ -335,18 +302,15 @@ test "a full disk refuses every change, answers everything else, and then recove
       expect send("ann", ["CONSUMER ann 1"]) == ["OK unseen=0"]
     }
 
-    expect send("job", ["STATUS c 1", "STATUS d 1", "CORRECT a 1"]) == [
-      "OK open partitions=1/? rows=5/?",
-      "ERR unknown (there's no such version)",
-      "OK version=2",
-    ]
+    expect send("job", ["STATUS c 1", "STATUS d 1", "CORRECT a 1"])
+      == ["OK open partitions=1/? rows=5/?", unknown, "OK version=2"]
     expect send("ann", ["CLAIM"])
       == ["SUPERSEDED 2 a 1 by=2", "BATCH 3 b 1 partitions=0 rows=0", "OK claimed"]
   })
 }
 
 test "a write that can't be taken back gets no reply, and stops the server" {
-  with_server(() => {
+  with_server(:saved, () => {
     _ = send("job", ["COMPLETE a 1 0 0"])
     since = checkpoint()
     set_disk_fault(:error)
@@ -385,7 +349,7 @@ fn check_refuses_and_leaves_the_files() {
 type Damage = middle_byte | last_write | lost_end | emptied | removed
 
 test "a damaged log is refused and left alone, even if only its last write is hit" {
-  with_server(() => {
+  with_server(:saved, () => {
     _ = declare_batches(1000)
     if each(false, true) { kill() } else { send_sigterm() }
 
@@ -406,7 +370,7 @@ test "a damaged log is refused and left alone, even if only its last write is hi
 }
 
 test "a snapshot that's damaged or has lost its end is refused too" {
-  with_frequent_snapshots(() => {
+  with_server(:snapshots, () => {
     for first in 0..3000 by 1000 {
       _ = send("job", List.filled_by(1000, at => "COMPLETE b{first + at} 1 0 0"))
     }
@@ -422,7 +386,7 @@ test "a snapshot that's damaged or has lost its end is refused too" {
 }
 
 test "a folder that has lost both of its logs isn't taken for a new one" {
-  with_server(() => {
+  with_server(:saved, () => {
     _ = declare_batches(1)
     kill()
     for name in file_names[..2] { remove_file(name) }
@@ -431,7 +395,7 @@ test "a folder that has lost both of its logs isn't taken for a new one" {
 }
 
 test "a write that was cut short isn't damage, and nor is a spoiled count" {
-  with_server(() => {
+  with_server(:saved, () => {
     _ = declare_batches(2)
     count = read_file_bytes("kept/ledger.count") else panic("it's there")
     _ = send("job", ["COMPLETE torn 1 0 0"])
@@ -447,6 +411,6 @@ test "a write that was cut short isn't damage, and nor is a spoiled count" {
     close("job")
     start([])
     expect send("job", ["STATUS b1 1", "STATUS torn 1"])
-      == ["OK open partitions=1/? rows=1/?", "ERR unknown (there's no such version)"]
+      == ["OK open partitions=1/? rows=1/?", unknown]
   })
 }
