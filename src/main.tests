@@ -1,4 +1,4 @@
-// What clients hear from a server that keeps its ledger in memory.
+// What clients hear from the server in a single run.
 import server/scenarios { checkpoint, close, send_sigterm, wait, write_bytes }
 import ./helpers { receive, released, send, send_text, unknown, with_server }
 
@@ -369,6 +369,17 @@ test "a bad field is named, and the connection carries on" {
         "ERR missing version (expected a number from 1 to 1000000000)",
         "OK open partitions=1/? rows=250/?",
       ]
+  })
+}
+
+test "a DISCARD's bad field is named too" {
+  with_server(each(:in_memory, :saved), () => {
+    expect send("job", ["DISCARD", "DISCARD a", "DISCARD a 0", "DISCARD a 1 2"]) == [
+      "ERR missing batch (expected 1 to 128 printable ASCII characters)",
+      "ERR missing version (expected a number from 1 to 1000000000)",
+      "ERR invalid version (expected a number from 1 to 1000000000)",
+      "ERR invalid end (expected no more fields)",
+    ]
   })
 }
 
