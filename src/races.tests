@@ -186,6 +186,22 @@ test "a correction that beats every claim sends no notice" {
   expect batches.any(batch => log.who_heard("BATCH {batch} 1").is_empty())
 }
 
+// Runs clients that only follow their scripts, and returns all that each of them heard.
+fn all_heard_by(clients: [Client]) -> Map<Text, Text> {
+  var heard = Map<Text, Text>()
+  _ = with_peers(
+    5s,
+    [],
+    clients,
+    (event, received) => {
+      heard[event.peer] = received.utf8_lossy()
+      []
+    },
+    () => main.main(),
+  )
+  heard
+}
+
 // Every consumer is woken at about the same time, so only the queue keeps them in order.
 test "a burst of releases goes to consumers in the order that they asked" {
   burst = batches.map(batch => "COMPLETE {batch} 1 0 0\n").join("")
@@ -197,23 +213,34 @@ test "a burst of releases goes to consumers in the order that they asked" {
     clients.push(Client { name, steps: [dial((1 + at) * start_ms), asks] })
   }
 
-  var heard = Map<Text, Text>()
-  _ = simulate(
-    only: [],
-    () => with_peers(
-      5s,
-      [],
-      clients,
-      (event, received) => {
-        heard[event.peer] = received.utf8_lossy()
-        []
-      },
-      () => main.main(),
-    ),
-  )
-
+  heard = simulate(only: [], () => all_heard_by(clients))
   for at, name in consumers {
     expect heard.get(name)
       == "OK unseen=0\nBATCH 1 {batches[at]} 1 partitions=0 rows=0\nOK claimed\n"
   }
+}
+
+test "a waiting consumer that closes its sending side leaves the batch for the next" {
+  half_close = Step { after_ms: 200, action: :shutdown }
+  heard = all_heard_by([
+    Client {
+      name: "bo",
+      steps: [dial(start_ms), test_peers.send(0, "CONSUMER bo 0\nCLAIM\n"), half_close],
+    },
+    Client {
+      name: "cy",
+      steps: [dial(start_ms + 100), test_peers.send(0, "CONSUMER cy 0\nCLAIM\n")],
+    },
+    Client {
+      name: "job",
+      steps: [dial(start_ms + 1200), test_peers.send(0, "COMPLETE d 1 0 0\n")],
+    },
+    Client {
+      name: "bo again",
+      steps: [dial(start_ms + 1500), test_peers.send(0, "CONSUMER bo 0\n")],
+    },
+  ])
+
+  expect heard.get("cy") == "OK unseen=0\nBATCH 1 d 1 partitions=0 rows=0\nOK claimed\n"
+  expect heard.get("bo again") == "OK unseen=0\n"
 }
