@@ -1,7 +1,7 @@
 // Which requests a full ledger can still take.
+import ./calls { Request }
 import ./fields { VersionId }
 import ./ledger { Ledger, may_create }
-import ./owner { Request }
 import ./version { Draft }
 
 // Correcting a version that's ready takes only what was set aside for its claim.

@@ -7,7 +7,8 @@ import tasks
 import server/listener
 import server/mailbox
 import ./board { Board }
-import ./owner { Owner, Requests }
+import ./calls { Requests }
+import ./owner { Owner }
 import ./talk
 
 data Options is cli.Cli {

@@ -4,15 +4,14 @@
 import error
 import serving
 import server/config
-import server/listener { EndReason }
 import server/mailbox { Ticket }
-import ./board { Board }
+import ./calls { Call, Reply, Request, Requests, text_of }
 import ./changes { Change }
-import ./fields { Name, VersionId }
+import ./dispatch { answer, would_change }
+import ./fields { VersionId }
 import ./growth
 import ./journal { Journal }
-import ./ledger { Ledger, Refusal }
-import ./protocol { Action }
+import ./ledger { Ledger }
 import ./replies
 
 // Generous estimates, for the longest names. test/full.stet checks them.
@@ -26,60 +25,6 @@ const command_bytes = 2560  // All that one command can add, with what's then se
 
 // About how many requests share a write to the disk.
 pub const group_size = 1024
-
-pub type Request =
-  | act(VersionId, Action)
-  | claim_next(Name)
-  | read_feed(consumer: Name, from: Int, to: Int)
-
-pub type Reply = lines(Text) | claimed(Bool) | unsaved | out_of_range
-
-// Several actions get one reply, with a line for each.
-pub type Call = one(Request) | actions(List<Request>)
-
-pub shared port Requests = mailbox.Mailbox<Call, Reply>
-
-// ## Calls from connections
-
-// Returns the reply to send.
-pub fn act(id: VersionId, action: Action) -> Text { text_of(call(:one(:act(id, action)))) }
-
-// Runs the actions in order, and returns the replies to send.
-pub fn act_all(take actions: List<Request>) -> Text { text_of(call(:actions(actions))) }
-
-fn text_of(take reply: Reply) -> Text {
-  match take reply {
-    :lines(text) => text
-    :unsaved => replies.storage
-    :claimed(_) | :out_of_range => panic("an action is answered with a line")
-  }
-}
-
-// After `claimed`, the version is in the consumer's feed.
-pub type ClaimOutcome = claimed | none_ready | unsaved
-
-pub fn claim_next(consumer: Name) -> ClaimOutcome {
-  match call(:one(:claim_next(consumer))) {
-    :claimed(true) => :claimed
-    :claimed(false) => :none_ready
-    :unsaved => :unsaved
-    :lines(_) | :out_of_range => panic("that isn't an answer to a claim")
-  }
-}
-
-// Returns the lines for the positions `from..to` of the consumer's feed.
-pub fn read_feed(consumer: Name, from: Int, to: Int) -> Text {
-  :lines(text) = call(:one(:read_feed(consumer, from, to))) else panic("those messages exist")
-  text
-}
-
-// A call fails only if this connection is being stopped. The owner may still apply the request, so
-// there's no true reply to give.
-fn call(take asked: Call) -> Reply {
-  mailbox.call(Requests, asked) catch _ { fail EndReason.aborted }
-}
-
-// ## The owner
 
 pub unique type Owner { ledger: Ledger = Ledger(), journal: Journal? = none }
 
@@ -144,10 +89,10 @@ fn Owner.answer_in_memory(edit self, alone: [Request; 1]) -> Reply {
 
 // Answers a call along with those behind it, so that they share a write.
 fn Owner.serve_waiting(edit self, first: Ticket, take asked: Call) {
-  var requests = asked.into_requests()
+  var requests = requests_in(asked)
   var callers: List<(Ticket, Size)> = [(first, requests.size)]
   while requests.size < group_size and Requests.try_receive() is some((ticket, next)) {
-    more = next.into_requests()
+    more = requests_in(next)
     callers.push((ticket, more.size))
     requests.append(more)
   }
@@ -162,8 +107,8 @@ fn Owner.serve_waiting(edit self, first: Ticket, take asked: Call) {
   if edit @journal is some(disk) { disk.compact(@ledger) }
 }
 
-fn Call.into_requests(take self) -> List<Request> {
-  match take self {
+fn requests_in(take asked: Call) -> List<Request> {
+  match take asked {
     :one(request) => [request]
     :actions(requests) => requests
   }
@@ -227,16 +172,6 @@ fn Owner.save(edit self, group: [Request]) -> Bool {
   group.any(request => would_change(@ledger, request)) and disk.save(group.filter_map(change_for))
 }
 
-fn would_change(ledger: Ledger, request: Request) -> Bool {
-  match request {
-    :act(id, :declare(declaration)) => ledger.would_declare(id, declaration)
-    :act(id, :discard) => ledger.would_discard(id)
-    :act(id, :correct) => ledger.would_correct(id)
-    :claim_next(_) => ledger.ready_count > 0
-    :act(_, :status) | :read_feed(_, _, _) => false
-  }
-}
-
 fn change_for(request: Request) -> Change? {
   claim every ledger: Ledger {
     if would_change(ledger, request) { result is not none }
@@ -275,129 +210,6 @@ pub fn replay(edit ledger: Ledger, change: Change) {
     :correct(id) => _ = answer(edit ledger, :act(id, :correct))
     :claim_next(consumer) => _ = answer(edit ledger, :claim_next(consumer))
   }
-}
-
-// What this does to the ledger mustn't depend on anything else, or a replay could differ.
-fn answer(edit ledger: Ledger, request: Request) -> Reply {
-  claim never panics  // A panic here would end the server, and lose the ledger.
-
-  // A request that goes unsaved, since it would change nothing, really doesn't.
-  claim if not would_change(old ledger, request) { ledger.is_same_as(old ledger) }
-
-  // Nothing that was posted is lost, so no request can undo a claim or a notice.
-  claim every consumer: Name {
-    (old ledger).feeds.of(consumer).is_prefix_of(ledger.feeds.of(consumer))
-  }
-
-  // The board hears of each feed that grows, which wakes its consumer, and hears only true sizes.
-  claim every consumer: Name {
-    if ledger.feeds.of(consumer).size > (old ledger).feeds.of(consumer).size {
-      any Board.set_feed_size(told, _) returned _ { told == consumer }
-    }
-  }
-
-  claim every Board.set_feed_size(consumer, size) returned _ {
-    size == ledger.feeds.of(consumer).size
-  }
-
-  // It also hears whether there's a version for the consumer at the front of the line.
-  claim last Board.set_has_ready(has_ready) returned _
-    and has_ready == (ledger.oldest_ready() is not none)
-
-  claim match request {
-    :act(_, _) => result is :lines(_)
-    :claim_next(consumer) => match (old ledger).oldest_ready() {
-      some(id) => result == :claimed(true)
-        and ledger.feeds.of(consumer) == (old ledger).feeds.of(consumer) + [:batch(id)]
-      none => result == :claimed(false)
-    }
-    :read_feed(consumer, from, to) => if 0 <= from <= to <= (old ledger).feeds.of(consumer).size {
-      result is :lines(text) and text.bytes == lines_of(old ledger, consumer, from, to)
-    } else {
-      result is :out_of_range
-    }
-  }
-
-  reply: Reply = match request {
-    :act(id, action) => :lines(apply(edit ledger, id, action) catch why { replies.refusal(why) })
-    :claim_next(consumer) => {
-      has_claimed = ledger.claim_next(consumer) is not none
-      if has_claimed { announce_feed(ledger, consumer) }
-      :claimed(has_claimed)
-    }
-    :read_feed(consumer, from, to) if 0 <= from <= to <= ledger.feeds.of(consumer).size =>
-      :lines(page(ledger, consumer, from, to))
-    :read_feed(_, _, _) => :out_of_range  // The caller has a bug, so it's the one to panic.
-  }
-
-  // The proof is much quicker in two parts, before and after the queue is trimmed.
-  prove every consumer: Name {
-    (old ledger).feeds.of(consumer).is_prefix_of(ledger.feeds.of(consumer))
-  }
-
-  Board.set_has_ready(ledger.next_ready() is not none)
-  reply
-}
-
-// Each message in that range of the feed, once and in order, and numbered by its place there.
-spec fn lines_of(ledger: Ledger, consumer: Name, from: Int, to: Int) -> [u8] {
-  require 0 <= from <= to <= ledger.feeds.of(consumer).size
-
-  feed = ledger.feeds.of(consumer)
-  range_list(from, to).flat_map(at => replies.line_for(ledger, at + 1, feed[at]))
-}
-
-fn page(ledger: Ledger, consumer: Name, from: Int, to: Int) -> Text {
-  proved require 0 <= from <= to <= ledger.feeds.of(consumer).size
-  claim never panics
-  claim result.bytes == lines_of(ledger, consumer, from, to)
-
-  proof ledger.tells_of_releases(consumer)
-  var text = ""
-  for at in from..to {
-    invariant text.bytes == lines_of(ledger, consumer, from, at)
-
-    text.add(replies.message(ledger, at + 1, ledger.feeds.of(consumer)[at]))
-  }
-
-  text
-}
-
-fn apply(edit ledger: Ledger, id: VersionId, action: Action) -> Text fails Refusal {
-  claim if fails or action is :status { identical(ledger, old ledger) }
-  claim if not would_change(old ledger, :act(id, action)) {
-    ledger.differs_only_in_memory(old ledger)
-  }
-
-  // A producer never hears OK for a change that wasn't made.
-  claim if succeeds {
-    match action {
-      :declare(declaration) => ledger.has_recorded(old ledger, id, declaration)
-      :discard => ledger.has_forgotten(id)
-      :correct => ledger.has_corrected(old ledger, id)
-      :status => true
-    }
-  }
-
-  claim every consumer: Name {
-    (old ledger).feeds.of(consumer).is_prefix_of(ledger.feeds.of(consumer))
-  }
-
-  match action {
-    :declare(declaration) => ledger.declare(id, declaration)
-    :discard => {
-      ledger.discard(id)
-      return "OK discarded\n"
-    }
-    :correct => {
-      next = ledger.correct(id)
-      if ledger.status(id).claimant is some(claimant) { announce_feed(ledger, claimant) }
-      return "OK version={next.number}\n"
-    }
-    :status => {}
-  }
-
-  replies.status(ledger.status(id))
 }
 
 // How many of the requests, from the first on, the ledger has room for. That's decided before any
@@ -465,8 +277,4 @@ spec fn names_new_partition(ledger: Ledger, request: Request) -> Bool {
 // The least power of two that isn't below the count.
 fn power_of_two_from(count: Size) -> Int {
   if count <= 1 { 1 } else { 1 << (count - 1).bit_width() }
-}
-
-fn announce_feed(ledger: Ledger, consumer: Name) {
-  Board.set_feed_size(consumer, ledger.feeds.of(consumer).size)
 }

@@ -2,6 +2,8 @@ import random
 import runtime
 import sim
 import tasks { StopReport }
+import ./board { Board }
+import ./calls { act, claim_next, read_feed }
 import ./version { Declaration, Totals }
 
 with Requests = mailbox.new(), Board = board.new()

@@ -4,8 +4,8 @@ import tasks
 import server/listener { Connection, EndReason }
 import server/waiters
 import ./board { Board, SessionId }
+import ./calls { ClaimOutcome }
 import ./fields { Name }
-import ./owner { ClaimOutcome }
 
 // A long backlog goes out in pages, so that it doesn't fill memory or hold up the owner.
 const page_size = 64
@@ -41,7 +41,7 @@ fn Session.deliver<E>(edit self, send: fn(Str) fails E) {
 
     // The page is chosen before any wait, so it has nothing that's posted after a takeover.
     end = @sent + min(@unsent(), page_size)
-    send(owner.read_feed(@consumer, @sent, end))
+    send(calls.read_feed(@consumer, @sent, end))
     @sent = end
   }
 }
@@ -113,7 +113,7 @@ fn take_turn(consumer: Name, id: SessionId) -> Turn? {
   // A replaced session is still in the queue if it's stuck in a write.
   if not Board.is_current(consumer, id) { return :interrupted }
 
-  outcome = owner.claim_next(consumer) catch _ { return :interrupted }
+  outcome = calls.claim_next(consumer) catch _ { return :interrupted }
   if outcome is :none_ready { none } else { :ended(outcome) }
 }
 

@@ -3,7 +3,8 @@ import net
 import tasks
 import server/config
 import server/listener { Connection, EndReason }
-import ./owner { Request }
+import ./calls { Request }
+import ./owner
 import ./protocol { Command, ParseError }
 import ./replies
 import ./session { Replaced, Session }
@@ -59,8 +60,8 @@ fn run_command(
   shares_writes: Bool,
 ) -> Text {
   match command {
-    :act(id, action) if shares_writes => owner.act_all(gather(edit connection, :act(id, action)))
-    :act(id, action) => owner.act(id, action)
+    :act(id, action) if shares_writes => calls.act_all(gather(edit connection, :act(id, action)))
+    :act(id, action) => calls.act(id, action)
     :join(consumer, seen) => {
       if joined is not none { return replies.joined }
       current = session.join(consumer, seen) else return replies.ahead
