@@ -2,26 +2,14 @@
 // journal, it saves each change before it makes it, so the ledger never holds what a crash could
 // undo, and a failed save leaves nothing to take back.
 import error
-import serving
-import server/config
 import server/mailbox { Ticket }
 import ./calls { Call, Reply, Request, Requests, text_of }
 import ./changes { Change }
 import ./dispatch { answer, would_change }
-import ./fields { VersionId }
-import ./growth
 import ./journal { Journal }
 import ./ledger { Ledger }
 import ./replies
-
-// Generous estimates, for the longest names. test/full.stet checks them.
-const claim_bytes = 1536  // It also covers a correction that comes in place of the claim.
-const version_bytes = 256
-const partition_bytes = 24
-
-// A table can take more than that as it doubles, and a saved ledger that overshot wouldn't open.
-const saved_partition_bytes = 40
-const command_bytes = 2560  // All that one command can add, with what's then set aside for it.
+import ./room
 
 // About how many requests share a write to the disk.
 pub const group_size = 1024
@@ -39,14 +27,14 @@ pub fn open(folder: Path, min_log_growth: Size) -> Owner {
     make_fit(edit ledger, edit has_gaps, folder, 0)
   })
 
-  make_fit(edit ledger, edit has_gaps, folder, ledger.ready_count * claim_bytes)
+  make_fit(edit ledger, edit has_gaps, folder, room.bytes_for_claims(ledger))
   Owner { ledger, journal: found.open(min_log_growth) }
 }
 
 // Memory that a discard frees between other versions still counts as used, and a replay can leave
 // more of those gaps than the first run did. A ledger that's built afresh has none.
 fn make_fit(edit ledger: Ledger, edit has_gaps: Bool, folder: Path, more_bytes: Int) {
-  if fits(more_bytes) { return }
+  if room.fits_at_start(more_bytes) { return }
   if has_gaps {
     sparse = replace(edit ledger, Ledger())
     journal.rebuild(folder, sparse, change => replay(edit ledger, change)) catch e {
@@ -56,14 +44,10 @@ fn make_fit(edit ledger: Ledger, edit has_gaps: Bool, folder: Path, more_bytes: 
     has_gaps = false
   }
 
-  if not fits(more_bytes) {
+  if not room.fits_at_start(more_bytes) {
     fail error.other("its ledger needs a higher memory limit (STET_MEMORY)")
   }
 }
-
-// A ledger and the memory for its claims stop growing at 70% of the limit. The other 5% is so that
-// a full one still opens, however differently it falls in memory.
-fn fits(more_bytes: Int) -> Bool { not serving.lasts_past(75, more_bytes.ceil_div(4096)) }
 
 // Serves requests until it's canceled.
 pub fn Owner.run(edit self) {
@@ -83,7 +67,7 @@ fn Owner.answer_in_memory(edit self, alone: [Request; 1]) -> Reply {
   claim never panics
   claim answer called or identical(@ledger, old @ledger)
 
-  if count_that_fit(@ledger, alone, partition_bytes) == 0 { return :lines(replies.refusal(:full)) }
+  if room.count_that_fit(@ledger, alone, :in_memory) == 0 { return :lines(replies.refusal(:full)) }
   answer(edit @ledger, alone[0])
 }
 
@@ -125,7 +109,7 @@ fn Owner.answer_all(edit self, requests: [Request]) -> List<Reply> {
   var answers = List<Reply>()
   while answers.size < requests.size {
     rest = requests[answers.size..]
-    group = rest[..count_that_fit(@ledger, rest, saved_partition_bytes)]
+    group = rest[..room.count_that_fit(@ledger, rest, :saved)]
     if group.is_empty() {
       answers.push(:lines(replies.refusal(:full)))
       continue
@@ -210,71 +194,4 @@ pub fn replay(edit ledger: Ledger, change: Change) {
     :correct(id) => _ = answer(edit ledger, :act(id, :correct))
     :claim_next(consumer) => _ = answer(edit ledger, :claim_next(consumer))
   }
-}
-
-// How many of the requests, from the first on, the ledger has room for. That's decided before any
-// is saved.
-fn count_that_fit(ledger: Ledger, requests: [Request], per_partition: u8) -> Size {
-  claim never panics
-  claim result <= requests.size
-
-  // A request is refused only if it's first, and doesn't fit.
-  claim if requests.first() is some(first) and result == 0 { growth.needs_room(ledger, first) }
-
-  count = count_that_fit_at_worst(ledger, requests, per_partition)
-  if count == requests.size { count } else { max(count, growth.count_without(ledger, requests)) }
-}
-
-// The same, if each is taken to add all that it can. A version's table of partitions doubles when
-// it outgrows a power of two, which takes a partition that it doesn't have yet.
-fn count_that_fit_at_worst(ledger: Ledger, requests: [Request], per_partition: u8) -> Size {
-  claim never panics
-  claim result <= requests.size
-
-  // Whatever its version's size, a request that adds no partition fits while the ledger has room.
-  claim if requests.first() is some(first)
-      and result == 0
-      and not names_new_partition(ledger, first) {
-    config.has_memory_for_growth(bytes_set_aside(ledger)) returned false
-  }
-
-  var bytes = bytes_set_aside(ledger)
-  var doubled = Set<VersionId>()
-  for at, request in requests {
-    invariant if at == 0 { bytes == bytes_set_aside(ledger) }
-
-    :act(id, action) = request else continue
-    if action is :status | :discard { continue }
-
-    if action is :declare(:partition(number, _)) and not ledger.has_partition(id, number) {
-      count = ledger.partition_count(id)
-      capacity = power_of_two_from(count)
-      if count + at >= capacity and doubled.add(id) {
-        bytes = bytes.checked_add(capacity * per_partition) else return at
-      }
-    }
-
-    if not config.has_memory_for_growth(bytes) { return at }
-    bytes = bytes.checked_add(command_bytes) else return at + 1
-  }
-
-  requests.size
-}
-
-// Each ready version is either claimed or withdrawn, and neither is ever refused. So memory is set
-// aside for that, and so is enough for the table of versions to double.
-fn bytes_set_aside(ledger: Ledger) -> Int {
-  proof ledger.bounds_ready_count()
-  ledger.ready_count * claim_bytes + ledger.size() * version_bytes
-}
-
-spec fn names_new_partition(ledger: Ledger, request: Request) -> Bool {
-  :act(id, :declare(:partition(number, _))) = request else return false
-  version = ledger.versions.get(id) else return true
-  not version.partitions.has(number)
-}
-
-// The least power of two that isn't below the count.
-fn power_of_two_from(count: Size) -> Int {
-  if count <= 1 { 1 } else { 1 << (count - 1).bit_width() }
 }

@@ -4,6 +4,7 @@ import sim
 import tasks { StopReport }
 import ./board { Board }
 import ./calls { act, claim_next, read_feed }
+import ./fields { VersionId }
 import ./version { Declaration, Totals }
 
 with Requests = mailbox.new(), Board = board.new()
@@ -101,5 +102,5 @@ test "on a full ledger, commands that add nothing still share a write" {
 
   runtime.simulate_memory_shortage(true)
   group = mends.map(declaration => Request.act(id, :declare(declaration)))
-  expect count_that_fit(ledger, group, saved_partition_bytes) == mends.size - 1
+  expect room.count_that_fit(ledger, group, :saved) == mends.size - 1
 }
