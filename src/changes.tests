@@ -1,6 +1,6 @@
 import random
 import ./board { Board }
-import ./owner
+import ./loading
 import ./version { Totals }
 
 with Board = board.new()
@@ -13,7 +13,7 @@ fn changes_of(ledger: Ledger) -> List<Change> {
 
 fn rebuilt(ledger: Ledger) -> Ledger {
   var again = Ledger()
-  for change in changes_of(ledger) { owner.replay(edit again, change) }
+  for change in changes_of(ledger) { loading.replay(edit again, change) }
   again
 }
 
@@ -45,8 +45,8 @@ test "a ledger that's rebuilt from snapshots keeps pace with one that never is" 
   for _ in 0..12 {
     for _ in 0..30 {
       change = random_change(edit rng)
-      owner.replay(edit steady, change)
-      owner.replay(edit restarted, change)
+      loading.replay(edit steady, change)
+      loading.replay(edit restarted, change)
     }
 
     restarted = rebuilt(restarted)
@@ -60,8 +60,8 @@ test "a snapshot never makes a ledger need more room" (seed: u64) {
   var rng = random.new(seed), steady = Ledger(), restarted = Ledger()
   for step in 0..360 {
     change = random_change(edit rng)
-    owner.replay(edit steady, change)
-    owner.replay(edit restarted, change)
+    loading.replay(edit steady, change)
+    loading.replay(edit restarted, change)
     if step % 30 == 0 { restarted = rebuilt(restarted) }
 
     expect restarted.queue.size <= steady.queue.size

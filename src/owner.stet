@@ -1,13 +1,13 @@
 // The one task that holds the ledger. It applies requests in the order that they arrive. With a
 // journal, it saves each change before it makes it, so the ledger never holds what a crash could
 // undo, and a failed save leaves nothing to take back.
-import error
 import server/mailbox { Ticket }
 import ./calls { Call, Reply, Request, Requests, text_of }
 import ./changes { Change }
 import ./dispatch { answer, would_change }
 import ./journal { Journal }
 import ./ledger { Ledger }
+import ./loading
 import ./replies
 import ./room
 
@@ -18,35 +18,9 @@ pub unique type Owner { ledger: Ledger = Ledger(), journal: Journal? = none }
 
 pub fn in_memory() -> Owner { Owner {} }
 
-// Loads the ledger that's saved in the folder, and posts its news on the board.
 pub fn open(folder: Path, min_log_growth: Size) -> Owner {
-  var ledger = Ledger(), has_gaps = false
-  found = journal.read(folder, change => {
-    replay(edit ledger, change)
-    if change.may_free_a_table() { has_gaps = true }
-    make_fit(edit ledger, edit has_gaps, folder, 0)
-  })
-
-  make_fit(edit ledger, edit has_gaps, folder, room.bytes_for_claims(ledger))
+  (ledger, found) = loading.load(folder)
   Owner { ledger, journal: found.open(min_log_growth) }
-}
-
-// Memory that a discard frees between other versions still counts as used, and a replay can leave
-// more of those gaps than the first run did. A ledger that's built afresh has none.
-fn make_fit(edit ledger: Ledger, edit has_gaps: Bool, folder: Path, more_bytes: Int) {
-  if room.fits_at_start(more_bytes) { return }
-  if has_gaps {
-    sparse = replace(edit ledger, Ledger())
-    journal.rebuild(folder, sparse, change => replay(edit ledger, change)) catch e {
-      fail error.other("it couldn't be rebuilt to fit in memory: {e}")
-    }
-
-    has_gaps = false
-  }
-
-  if not room.fits_at_start(more_bytes) {
-    fail error.other("its ledger needs a higher memory limit (STET_MEMORY)")
-  }
 }
 
 // Serves requests until it's canceled.
@@ -175,23 +149,5 @@ fn change_for(request: Request) -> Change? {
     :act(id, :correct) => :correct(id)
     :claim_next(consumer) => :claim_next(consumer)
     :act(_, :status) | :read_feed(_, _, _) => none
-  }
-}
-
-// A saved change goes the same way as the request that it came from.
-pub fn replay(edit ledger: Ledger, change: Change) {
-  match change {
-    :declare(id, declarations) => for declaration in declarations {
-      _ = answer(edit ledger, :act(id, :declare(declaration)))
-
-      // Discarding an emptied version frees its table, but changes nothing, so it may not have been
-      // saved. It's done here, in case the later changes needed that room.
-      if declaration is :retract(_) and not ledger.would_discard(id) {
-        _ = answer(edit ledger, :act(id, :discard))
-      }
-    }
-    :discard(id) => _ = answer(edit ledger, :act(id, :discard))
-    :correct(id) => _ = answer(edit ledger, :act(id, :correct))
-    :claim_next(consumer) => _ = answer(edit ledger, :claim_next(consumer))
   }
 }
