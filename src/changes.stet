@@ -45,7 +45,7 @@ pub fn snapshot<E>(ledger: Ledger, emit: fn(take Change) fails E) {
   }
 
   for id, version in ledger.versions {
-    if not version.is_released { emit_version(ledger, id, emit) }
+    if not version.is_released() { emit_version(ledger, id, emit) }
   }
 }
 
@@ -79,7 +79,7 @@ fn emit_declarations<E>(ledger: Ledger, id: VersionId, emit: fn(take Change) fai
     piece.push(:partition(number, rows))
   }
 
-  if version.declared is some(totals) { piece.push(:complete(totals)) }
+  if version.tally.declared is some(totals) { piece.push(:complete(totals)) }
 
   // A first version exists only once something has been declared of it.
   if piece.is_empty() { piece = [:partition(0, 0), :retract(0)] }

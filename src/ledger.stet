@@ -60,7 +60,7 @@ pub type Ledger {
   // A released version never changes, and a claim is never moved.
   claim every method {
     every id, version in old @versions {
-      if version.is_released { @versions.get(id) == version }
+      if version.is_released() { @versions.get(id) == version }
     }
   }
   claim every method {
@@ -80,7 +80,7 @@ pub type Ledger {
   }
 
 spec fn is_released(versions: Map<VersionId, Version>, id: VersionId) -> Bool {
-  versions.get(id) is some(version) and version.is_released
+  versions.get(id) is some(version) and version.is_released()
 }
 
 spec fn is_superseded(versions: Map<VersionId, Version>, id: VersionId) -> Bool {
@@ -110,7 +110,11 @@ pub spec fn Ledger.oldest_ready(self) -> VersionId? {
 
 // What a producer declared of that version, if it's been released.
 pub spec fn Ledger.released_totals(self, id: VersionId) -> Totals? {
-  if @versions.get(id) is some(version) and version.is_released { version.declared } else { none }
+  if @versions.get(id) is some(version) and version.is_released() {
+    version.tally.declared
+  } else {
+    none
+  }
 }
 
 // Whether that version is as it was in `earlier`, with the declaration recorded.
@@ -172,11 +176,11 @@ pub data Status { stage: Stage, partitions: Size, rows: i128, declared: Totals?,
 pub spec fn Ledger.describes(self, status: Status, id: VersionId) -> Bool {
   version = @versions.get(id) else return false
   has_stage = match status.stage {
-    :open => version.declared is none
-    :waiting => version.declared is some(totals) and status.partitions < totals.partitions
-    :mismatch => version.declared is some(totals)
+    :open => version.tally.declared is none
+    :waiting => version.tally.declared is some(totals) and status.partitions < totals.partitions
+    :mismatch => version.tally.declared is some(totals)
       and status.partitions >= totals.partitions
-      and not version.is_released
+      and not version.is_released()
     :released => is_ready(@versions, @claimants, id)
     :claimed => @claimants.has(id) and not is_superseded(@versions, id)
     :superseded => is_superseded(@versions, id)
@@ -185,7 +189,7 @@ pub spec fn Ledger.describes(self, status: Status, id: VersionId) -> Bool {
   has_stage
     and status.partitions == version.partitions.size
     and status.rows == version.partitions.values().sum()
-    and status.declared == version.declared
+    and status.declared == version.tally.declared
     and status.claimant == @claimants.get(id)
 }
 
@@ -226,7 +230,7 @@ pub fn Ledger.has_partition(self, id: VersionId, number: Partition) -> Bool {
 // Whether `declare` would do anything, as opposed to refusing or hearing it again.
 pub fn Ledger.would_declare(self, id: VersionId, declaration: Declaration) -> Bool {
   version = @versions.get(id) else return may_create(id, declaration)
-  not version.is_released and not version.agrees_with(declaration)
+  not version.is_released() and not version.agrees_with(declaration)
 }
 
 // Whether `declare` would add a version or a partition, or release a version.
@@ -241,7 +245,7 @@ pub fn Ledger.would_correct(self, id: VersionId) -> Bool {
 
 pub fn Ledger.would_discard(self, id: VersionId) -> Bool {
   version = @versions.get(id) else return false
-  not version.is_released and (id.number == 1 or version.has_declarations())
+  not version.is_released() and (id.number == 1 or version.has_declarations())
 }
 
 // A batch's first PARTITION or COMPLETE creates its version 1. Only `correct` creates others.
@@ -252,7 +256,7 @@ pub fn may_create(id: VersionId, declaration: Declaration) -> Bool {
 pub fn Ledger.declare(edit self, id: VersionId, declaration: Declaration) {
   // It's refused only if it would change a released version, or there's no version to take it.
   claim match (old @versions).get(id) {
-    some(before) if before.is_released and not before.records(before, declaration) =>
+    some(before) if before.is_released() and not before.records(before, declaration) =>
       fails Refusal.released
     none if id.number > 1 or declaration is :retract(_) => fails Refusal.unknown
     else => succeeds
@@ -276,10 +280,10 @@ pub fn Ledger.declare(edit self, id: VersionId, declaration: Declaration) {
   if not @versions.has(id) and not may_create(id, declaration) { fail Refusal.unknown }
   edit version = @versions.get_or_insert(id, Version())
   if version.agrees_with(declaration) { return }
-  if version.is_released { fail Refusal.released }
+  if version.is_released() { fail Refusal.released }
 
   version.declare(declaration)
-  if version.is_released {
+  if version.is_released() {
     @queue.push_back(id)
     @ready_count += 1
     @releases = proof_only(@releases + [id])
@@ -289,7 +293,7 @@ pub fn Ledger.declare(edit self, id: VersionId, declaration: Declaration) {
 // Forgets all that was declared of a version that hasn't been released.
 pub fn Ledger.discard(edit self, id: VersionId) {
   claim match (old @versions).get(id) {
-    some(before) if before.is_released => fails Refusal.released
+    some(before) if before.is_released() => fails Refusal.released
     some(_) => succeeds and @has_forgotten(id)
     none => fails Refusal.unknown
   }
@@ -305,7 +309,7 @@ pub fn Ledger.discard(edit self, id: VersionId) {
   claim if not (old self).would_discard(id) { @differs_only_in_memory(old self) }
 
   version = @versions.get(id) else fail Refusal.unknown
-  if version.is_released { fail Refusal.released }
+  if version.is_released() { fail Refusal.released }
 
   if id.number == 1 {
     @most_versions = max(@most_versions, @versions.size)
@@ -355,7 +359,7 @@ pub fn Ledger.correct(edit self, id: VersionId) -> VersionId {
   claim succeeds == (old self).would_correct(id)
 
   version = @versions.get(id) else fail Refusal.unknown
-  if not version.is_released { fail Refusal.unreleased }
+  if not version.is_released() { fail Refusal.unreleased }
   next = id.next() else fail Refusal.full
   if @versions.has(next) { fail Refusal.superseded }
 
@@ -462,8 +466,8 @@ pub fn Ledger.status(self, id: VersionId) -> Status {
   Status {
     stage: @stage(id),
     partitions: version.partitions.size,
-    rows: version.arrived_rows,
-    declared: version.declared,
+    rows: version.tally.rows,
+    declared: version.tally.declared,
     claimant: @claimants.get(id),
   }
 }
@@ -472,7 +476,7 @@ pub fn Ledger.stage(self, id: VersionId) -> Stage {
   version = @versions.get(id) else return :open
   if id.next() is some(next) and @versions.has(next) { return :superseded }
   if @claimants.has(id) { return :claimed }
-  if version.is_released { return :released }
-  totals = version.declared else return :open
+  if version.is_released() { return :released }
+  totals = version.tally.declared else return :open
   if version.partitions.size < totals.partitions { :waiting } else { :mismatch }
 }

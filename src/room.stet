@@ -7,7 +7,7 @@ import server/config
 import ./calls { Request }
 import ./fields { VersionId }
 import ./ledger { Ledger, may_create }
-import ./version { Draft }
+import ./version { Draft, WouldGrow }
 
 // Generous estimates, for the longest names. test/full.stet checks them.
 const claim_bytes = 1536  // It also covers a correction that comes in place of the claim.
@@ -122,10 +122,10 @@ fn count_needing_no_room(ledger: Ledger, requests: [Request]) -> Size {
       :act(id, :declare(_)) if emptied.has(id) => return at
       :act(id, :declare(declaration)) => match ledger.versions.get(id) {
         none => if may_create(id, declaration) { return at }
-        some(version) if version.is_released => {}
+        some(version) if version.is_released() => {}
         some(version) => {
-          adds_nothing = drafts.get_or_insert(id, version.draft()).declare(declaration)
-          if not adds_nothing { return at }
+          edit draft = drafts.get_or_insert(id, version.draft())
+          draft.declare_without_growth(declaration) catch WouldGrow(_) { return at }
         }
       }
       :act(id, :correct) => match ledger.stage(id) {

@@ -10,18 +10,14 @@ pub type Declaration = partition(Partition, Rows) | complete(Totals) | retract(P
 
 pub type Version {
   pub readonly partitions: Map<Partition, Rows> = Map(),
-  pub readonly arrived_rows: i128 = 0,
-  number_sum: Int = 0,  // The partitions' numbers, added up.
-  pub readonly declared: Totals? = none,
-  pub readonly is_released: Bool = false,
+  pub readonly tally: Tally = Tally {},
 }
-  claim @arrived_rows == @partitions.values().sum()
-  claim @number_sum == @partitions.keys().sum()
+  claim @tally.sums_up(@partitions)
 
   // A version is released exactly when its partitions are the declared ones, and their rows add up.
-  claim @is_released == (@declared is some(totals) and adds_up(@partitions, totals))
-  claim if @is_released {
-    @declared is some(totals) and @partitions.size == totals.partitions
+  claim @tally.is_released == (@tally.declared is some(totals) and adds_up(@partitions, totals))
+  claim if @tally.is_released {
+    @tally.declared is some(totals) and @partitions.size == totals.partitions
   }
 
 spec fn adds_up(partitions: Map<Partition, Rows>, totals: Totals) -> Bool {
@@ -30,11 +26,12 @@ spec fn adds_up(partitions: Map<Partition, Rows>, totals: Totals) -> Bool {
   none_missing and none_extra and partitions.values().sum() == totals.rows
 }
 
-pub spec fn Version.is_blank(self) -> Bool { @partitions.size == 0 and @declared is none }
+pub spec fn Version.is_blank(self) -> Bool { @partitions.size == 0 and @tally.declared is none }
 
 // Whether this is `before` with the declaration recorded, and nothing else changed.
 pub spec fn Version.records(self, before: Version, declaration: Declaration) -> Bool {
-  has_totals = @declared == if declaration is :complete(totals) { totals } else { before.declared }
+  has_totals = @tally.declared
+    == if declaration is :complete(totals) { totals } else { before.tally.declared }
   has_totals and every number: Partition {
     @partitions.get(number) == match declaration {
       :partition(named, rows) if named == number => rows
@@ -46,7 +43,7 @@ pub spec fn Version.records(self, before: Version, declaration: Declaration) -> 
 
 // Whether the declaration would add a partition, or release the version.
 pub spec fn Version.would_grow(self, declaration: Declaration) -> Bool {
-  not @is_released and grows(@partitions, @declared, declaration)
+  not @is_released() and grows(@partitions, @tally.declared, declaration)
 }
 
 spec fn grows(
@@ -59,11 +56,15 @@ spec fn grows(
   totals is some(expected) and adds_up(partitions_after(partitions, declaration), expected)
 }
 
-// Only proofs call this, so the copy is never made.
+// Only proofs call this, so the copy is never made. They have to know that it returns.
 fn partitions_after(
   partitions: Map<Partition, Rows>,
   declaration: Declaration,
 ) -> Map<Partition, Rows> {
+  claim never panics
+  claim terminates
+
+  proof pigeonhole_in_range(partitions.keys(), number => number, 0, max_partitions)
   var after = copy partitions
   match declaration {
     :partition(number, rows) => after[number] = rows
@@ -80,10 +81,12 @@ pub fn Version.new() -> Version {
   Version {}
 }
 
+pub fn Version.is_released(self) -> Bool { @tally.is_released }
+
 pub fn Version.has_declarations(self) -> Bool {
   claim result == not @is_blank()
 
-  not @partitions.is_empty() or @declared is not none
+  not @partitions.is_empty() or @tally.declared is not none
 }
 
 // Returns whether the declaration says only what the version already does, as a retry would.
@@ -92,56 +95,41 @@ pub fn Version.agrees_with(self, declaration: Declaration) -> Bool {
 
   match declaration {
     :partition(number, rows) => @partitions.get(number) == rows
-    :complete(totals) => @declared == totals
+    :complete(totals) => @tally.declared == totals
     :retract(number) => not @partitions.has(number)
   }
 }
 
 // A later declaration replaces an earlier one, so a job that got its count wrong can be run again.
 pub fn Version.declare(edit self, declaration: Declaration) {
-  proved require not @is_released
+  proved require not @is_released()
   claim @records(old self, declaration)
   claim (old self).would_grow(declaration)
-    == (@partitions.size > (old @partitions).size or @is_released)
+    == (@partitions.size > (old @partitions).size or @is_released())
 
-  proof sum_bounds(@partitions.values(), rows => rows, 0, Int.max_value())
-
-  // There are at most a million partitions, which is why neither sum can overflow.
-  proof pigeonhole_in_range(@partitions.keys(), number => number, 0, max_partitions)
-
-  match declaration {
-    :partition(number, rows) => {
-      if not @partitions.has(number) { @number_sum += number }
-      @arrived_rows += i128(rows) - (@partitions.get(number) else 0)
-      @partitions[number] = rows
-    }
-    :complete(totals) => @declared = totals
-    :retract(number) => if @partitions.swap_remove(number) is some(rows) {
-      @number_sum -= number
-      @arrived_rows -= rows
-    }
+  spec before = @partitions
+  earlier: Rows? = match declaration {
+    :partition(number, rows) => @partitions.put(number, rows)
+    :complete(_) => none
+    :retract(number) => @partitions.swap_remove(number)
   }
 
-  @is_released = @declared is some(totals)
-    and matches(proof_only(@partitions), @partitions.size, @number_sum, @arrived_rows, totals)
+  @tally = @tally.after(declaration, earlier, proof_only(before))
 }
+
+// ## Drafts
 
 // A version as it would be after some declarations, without a copy of its partitions.
 pub type Draft {
   original: read Map<Partition, Rows>,
   changed: Map<Partition, Rows?> = Map(),  // A retracted partition has none.
   partitions: ProofOnly<Map<Partition, Rows>>,
-  size: Size,
-  arrived_rows: i128,
-  number_sum: Int,
-  declared: Totals?,
+  tally: Tally,
 }
   claim every number: Partition {
     @partitions.get(number) == rows_in(@original, @changed, number)
   }
-  claim @size == @partitions.size
-  claim @arrived_rows == @partitions.values().sum()
-  claim @number_sum == @partitions.keys().sum()
+  claim @tally.sums_up(@partitions)
 
 fn rows_in(
   original: Map<Partition, Rows>,
@@ -152,55 +140,100 @@ fn rows_in(
 }
 
 pub fn Version.draft(self) -> Draft {
-  Draft {
-    original: @partitions,
-    partitions: proof_only(@partitions),
-    size: @partitions.size,
-    arrived_rows: @arrived_rows,
-    number_sum: @number_sum,
-    declared: @declared,
+  Draft { original: @partitions, partitions: proof_only(@partitions), tally: @tally }
+}
+
+// The declaration would add a partition, or release the version.
+pub data WouldGrow {}
+
+pub fn Draft.declare_without_growth(edit self, declaration: Declaration) fails WouldGrow {
+  claim fails == grows(old @partitions, old @tally.declared, declaration)
+  claim if fails { identical(self, old self) }
+
+  earlier: Rows? = match declaration {
+    :partition(number, _) | :retract(number) => rows_in(@original, @changed, number)
+    :complete(_) => none
+  }
+
+  tally = @tally.after(declaration, earlier, @partitions)
+  if tally.count > @tally.count or tally.is_released { fail WouldGrow {} }
+
+  @tally = tally
+  @partitions = proof_only(partitions_after(@partitions, declaration))
+  match declaration {
+    :partition(number, rows) => @changed[number] = rows
+    :complete(_) => {}
+    :retract(number) => if earlier is not none { @changed[number] = none }
   }
 }
 
-// Returns false if the declaration would add a partition or release the version. The draft is of no
-// use after that.
-pub fn Draft.declare(edit self, declaration: Declaration) -> Bool {
-  claim result == not grows(old @partitions, old @declared, declaration)
+// ## Running totals
 
-  proof sum_bounds(@partitions.values(), rows => rows, 0, Int.max_value())
-  proof pigeonhole_in_range(@partitions.keys(), number => number, 0, max_partitions)
+// Enough to tell whether a version is released, without a look at each of its partitions.
+pub type Tally {
+  count: u32 = 0,  // An Int would make every version larger.
+  pub readonly rows: i128 = 0,
+  number_sum: Int = 0,  // The partitions' numbers, added up.
+  pub readonly declared: Totals? = none,
+  is_released: Bool = false,
+}
 
+spec fn Tally.sums_up(self, partitions: Map<Partition, Rows>) -> Bool {
+  @count == partitions.size
+    and @rows == partitions.values().sum()
+    and @number_sum == partitions.keys().sum()
+}
+
+// `earlier` is the rows that the declaration's partition had until now, if it had arrived.
+fn Tally.after(
+  self,
+  declaration: Declaration,
+  earlier: Rows?,
+  partitions: ProofOnly<Map<Partition, Rows>>,
+) -> Tally {
+  proved require @sums_up(partitions)
+  proved require if declaration is :partition(number, _) | :retract(number) {
+    earlier == partitions.get(number)
+  }
+
+  claim result.sums_up(partitions_after(partitions, declaration))
+  claim result.declared == if declaration is :complete(totals) { totals } else { @declared }
+  claim result.is_released
+    == (result.declared is some(totals)
+      and adds_up(partitions_after(partitions, declaration), totals))
+
+  proof sum_bounds(partitions.values(), rows => rows, 0, Int.max_value())
+
+  // There are at most a million partitions, which is why neither sum can overflow.
+  proof pigeonhole_in_range(partitions.keys(), number => number, 0, max_partitions)
+
+  var tally = self
   match declaration {
     :partition(number, rows) => {
-      earlier = rows_in(@original, @changed, number) else return false
-      @arrived_rows += i128(rows) - earlier
-      @changed[number] = rows
+      if earlier is none {
+        tally.count += 1
+        tally.number_sum += number
+      }
+
+      tally.rows += i128(rows) - (earlier else 0)
     }
-    :complete(totals) => @declared = totals
-    :retract(number) => if rows_in(@original, @changed, number) is some(rows) {
-      @size -= 1
-      @number_sum -= number
-      @arrived_rows -= rows
-      @changed[number] = none
+    :complete(totals) => tally.declared = totals
+    :retract(number) => if earlier is some(rows) {
+      tally.count -= 1
+      tally.number_sum -= number
+      tally.rows -= rows
     }
   }
 
-  @partitions = proof_only(partitions_after(@partitions, declaration))
-  totals = @declared else return true
-  not matches(@partitions, @size, @number_sum, @arrived_rows, totals)
+  tally.is_released = tally.matches_declared(proof_only(partitions_after(partitions, declaration)))
+  tally
 }
 
-fn matches(
-  partitions: ProofOnly<Map<Partition, Rows>>,
-  size: Size,
-  number_sum: Int,
-  arrived_rows: i128,
-  totals: Totals,
-) -> Bool {
-  proved require size == partitions.size
-  proved require number_sum == partitions.keys().sum()
-  proved require arrived_rows == partitions.values().sum()
-  claim result == adds_up(partitions, totals)
+fn Tally.matches_declared(self, partitions: ProofOnly<Map<Partition, Rows>>) -> Bool {
+  proved require @sums_up(partitions)
+  claim result == (@declared is some(totals) and adds_up(partitions, totals))
+
+  totals = @declared else return false
 
   // With none extra, there are as many as declared exactly when none is missing.
   spec numbers = partitions.keys()
@@ -218,8 +251,8 @@ fn matches(
 
   proof least_sum(numbers)
 
-  count = totals.partitions
-  size == count and arrived_rows == totals.rows and number_sum == count * (count - 1) / 2
+  due = totals.partitions
+  @count == due and @rows == totals.rows and @number_sum == due * (due - 1) / 2
 }
 
 // Of all sets of n partition numbers, 0 to n - 1 has the least sum, and no other ties with it. So
