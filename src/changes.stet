@@ -1,7 +1,7 @@
 // The commands that change the ledger, in the form that's saved. Running them again, in order,
 // rebuilds it. So the rules for a saved command can't change without a new case for it here.
 import ./fields { Name, VersionId }
-import ./ledger { Ledger }
+import ./ledger { Ledger, is_blank_correction }
 import ./version { Declaration }
 
 pub type Change =
@@ -18,10 +18,10 @@ pub fn Change.weight(self) -> Size {
   if self is :declare(_, declarations) { declarations.size } else { 1 }
 }
 
-// Whether running it again may discard a version, as a RETRACT that empties one does.
-pub fn Change.may_free_a_table(self) -> Bool {
+// Whether it has a RETRACT or is a DISCARD.
+pub fn Change.may_remove(self) -> Bool {
   match self {
-    :declare(_, declarations) => declarations.last() is some(:retract(_))
+    :declare(_, declarations) => declarations.any(declaration => declaration is :retract(_))
     :discard(_) => true
     :correct(_) | :claim_next(_) => false
   }
@@ -73,6 +73,8 @@ fn emit_version<E>(ledger: Ledger, id: VersionId, emit: fn(take Change) fails E)
 // The totals come last, or they could release the version before it has all of its partitions.
 fn emit_declarations<E>(ledger: Ledger, id: VersionId, emit: fn(take Change) fails E) {
   version = ledger.versions[id]
+  if is_blank_correction(id, version) { return }
+
   var piece = List<Declaration>()
   for number, rows in version.partitions {
     if piece.size == piece_size { emit(:declare(id, replace(edit piece, []))) }
@@ -81,7 +83,7 @@ fn emit_declarations<E>(ledger: Ledger, id: VersionId, emit: fn(take Change) fai
 
   if version.tally.declared is some(totals) { piece.push(:complete(totals)) }
 
-  // A first version exists only once something has been declared of it.
+  // A blank first version exists only because something was declared of it and then retracted.
   if piece.is_empty() { piece = [:partition(0, 0), :retract(0)] }
   emit(:declare(id, piece))
 }

@@ -78,6 +78,17 @@ test "a version whose only partition was retracted still exists" {
   check_same(rebuilt(ledger), ledger)
 }
 
+test "a blank correction comes back without any declaration of its own" {
+  var ledger = Ledger()
+  ledger.declare(orders, :complete(Totals { partitions: 0, rows: 0 }))
+  if each(false, true) { _ = ledger.claim_next("ann") }
+  second = ledger.correct(orders)
+  ledger.declare(second, :partition(3, 5))
+  ledger.declare(second, :retract(3))
+  check_same(rebuilt(ledger), ledger)
+  expect not changes_of(ledger).any(change => change is :declare(id, _) and id == second)
+}
+
 test "a batch's versions come back, whichever of them were claimed" (is_claimed: [Bool; 5]) {
   var ledger = Ledger(), id = copy orders
   for was_claimed in is_claimed {

@@ -105,7 +105,7 @@ fn page(ledger: Ledger, consumer: Name, from: Int, to: Int) -> Text {
 fn apply(edit ledger: Ledger, id: VersionId, action: Action) -> Text fails Refusal {
   claim if fails or action is :status { identical(ledger, old ledger) }
   claim if not would_change(old ledger, :act(id, action)) {
-    ledger.differs_only_in_memory(old ledger)
+    ledger.is_same_as(old ledger) and identical(ledger.queue, (old ledger).queue)
   }
 
   // A producer never hears OK for a change that wasn't made.

@@ -141,17 +141,11 @@ pub spec fn Ledger.has_corrected(self, earlier: Ledger, id: VersionId) -> Bool {
   is_superseded(@versions, id) and not is_superseded(earlier.versions, id)
 }
 
-// Whether nothing has happened since `earlier`, though the queue may have been trimmed.
+// Whether nothing has happened since `earlier`, though memory may have been freed: spare room in
+// the versions' tables, or places in the queue that no claim could get.
 pub spec fn Ledger.is_same_as(self, earlier: Ledger) -> Bool {
   @versions == earlier.versions
-    and identical(@claimants, earlier.claimants)
-    and identical(@feeds, earlier.feeds)
-    and identical(@releases, earlier.releases)
-}
-
-// Whether it's just as it was, but for the spare room in its versions' tables.
-pub spec fn Ledger.differs_only_in_memory(self, earlier: Ledger) -> Bool {
-  @versions == earlier.versions and identical(self, Ledger { ..earlier, versions: @versions })
+    and identical(self, Ledger { ..earlier, versions: @versions, queue: @queue })
 }
 
 pub table Refusal | reason: Str {
@@ -245,7 +239,13 @@ pub fn Ledger.would_correct(self, id: VersionId) -> Bool {
 
 pub fn Ledger.would_discard(self, id: VersionId) -> Bool {
   version = @versions.get(id) else return false
-  not version.is_released() and (id.number == 1 or version.has_declarations())
+  not version.is_released() and not is_blank_correction(id, version)
+}
+
+// Whether it's a later version that holds nothing, just as its correction made it. Unlike a blank
+// first version, it exists without any declaration, and a discard leaves it in place.
+pub fn is_blank_correction(id: VersionId, version: Version) -> Bool {
+  id.number > 1 and not version.has_declarations()
 }
 
 // A batch's first PARTITION or COMPLETE creates its version 1. Only `correct` creates others.
@@ -304,9 +304,9 @@ pub fn Ledger.discard(edit self, id: VersionId) {
   }
 
   claim identical(@claimants, old @claimants) and identical(@feeds, old @feeds)
-  claim identical(@releases, old @releases)
+  claim identical(@releases, old @releases) and identical(@queue, old @queue)
   claim if fails { identical(self, old self) }
-  claim if not (old self).would_discard(id) { @differs_only_in_memory(old self) }
+  claim if not (old self).would_discard(id) { @is_same_as(old self) }
 
   version = @versions.get(id) else fail Refusal.unknown
   if version.is_released() { fail Refusal.released }
@@ -321,6 +321,15 @@ pub fn Ledger.discard(edit self, id: VersionId) {
   } else {
     // It has to stay, since it's what supersedes the one before. Even a blank one is replaced, to
     // free the table of any partitions that were retracted.
+    @versions[id] = Version()
+  }
+}
+
+// Gives back the memory of any partitions that a blank correction once had.
+pub fn Ledger.free_table_if_blank(edit self, id: VersionId) {
+  claim @is_same_as(old self)
+
+  if @versions.get(id) is some(version) and is_blank_correction(id, version) {
     @versions[id] = Version()
   }
 }

@@ -11,7 +11,7 @@ pub fn load(folder: Path) -> (Ledger, Found) {
   var ledger = Ledger(), has_gaps = false
   found = journal.read(folder, change => {
     replay(edit ledger, change)
-    if change.may_free_a_table() { has_gaps = true }
+    if change.may_remove() { has_gaps = true }
     make_fit(edit ledger, edit has_gaps, folder, spare_bytes: 0)
   })
 
@@ -19,8 +19,9 @@ pub fn load(folder: Path) -> (Ledger, Found) {
   (ledger, found)
 }
 
-// Memory that a discard frees between other versions still counts as used, and a replay can leave
-// more of those gaps than the first run did. A ledger that's built afresh has none.
+// Memory that a RETRACT leaves in a table, or that a discard frees between other versions, still
+// counts as used. A replay can leave more of those gaps than the first run did, but a ledger that's
+// built afresh has none.
 fn make_fit(edit ledger: Ledger, edit has_gaps: Bool, folder: Path, spare_bytes: Int) {
   if room.fits_at_start(spare_bytes) { return }
   if has_gaps {
@@ -37,17 +38,14 @@ fn make_fit(edit ledger: Ledger, edit has_gaps: Bool, folder: Path, spare_bytes:
   }
 }
 
-// A saved change goes the same way as the request that it came from.
+// Runs a saved change as the request that it came from, and frees any correction's table that this
+// empties. A DISCARD may have freed it in the first run, and made room for the later changes, but
+// that one changed nothing else, so it needn't have been saved.
 pub fn replay(edit ledger: Ledger, change: Change) {
   match change {
     :declare(id, declarations) => for declaration in declarations {
       _ = answer(edit ledger, :act(id, :declare(declaration)))
-
-      // Discarding an emptied version frees its table, but changes nothing, so it may not have been
-      // saved. It's done here, in case the later changes needed that room.
-      if declaration is :retract(_) and not ledger.would_discard(id) {
-        _ = answer(edit ledger, :act(id, :discard))
-      }
+      if declaration is :retract(_) { ledger.free_table_if_blank(id) }
     }
     :discard(id) => _ = answer(edit ledger, :act(id, :discard))
     :correct(id) => _ = answer(edit ledger, :act(id, :correct))
