@@ -187,6 +187,18 @@ pub spec fn Ledger.describes(self, status: Status, id: VersionId) -> Bool {
     and status.claimant == @claimants.get(id)
 }
 
+// Nobody is told that a version is out unless its counts are the declared ones, or that it's held
+// back if it isn't. This would catch a slip that `status` and `describes` shared.
+pub proof fn Ledger.misleads_nobody(self, status: Status, id: VersionId) {
+  require @describes(status, id)
+  claim (status.stage is :released | :claimed | :superseded) == is_released(@versions, id)
+  claim if is_released(@versions, id) {
+    status.declared is some(totals)
+      and status.partitions == totals.partitions
+      and status.rows == totals.rows
+  }
+}
+
 // A feed has a BATCH only for a version that's released.
 pub proof fn Ledger.tells_of_releases(self, consumer: Name) {
   claim every message in @feeds.of(consumer) {
@@ -389,11 +401,6 @@ pub fn Ledger.correct(edit self, id: VersionId) -> VersionId {
 // Returns the version that the next claim will get, and drops any ahead of it that can't be
 // claimed.
 pub fn Ledger.next_ready(edit self) -> VersionId? {
-  claim match result {
-    some(id) => is_ready(@versions, @claimants, id)
-    none => every id: VersionId { not is_ready(@versions, @claimants, id) }
-  }
-
   claim result == (old self).oldest_ready()
   claim identical(self, Ledger { ..old self, queue: @queue })
 
@@ -428,16 +435,11 @@ proof fn first_ready_in_order(
 
 // Hands the consumer the oldest version that's ready, or returns none if there isn't one.
 pub fn Ledger.claim_next(edit self, consumer: Name) -> VersionId? {
-  claim match result {
-    some(id) => is_ready(old @versions, old @claimants, id) and @claimants.get(id) == consumer
-    none => every id: VersionId { not is_ready(old @versions, old @claimants, id) }
-  }
-
   claim result == (old self).oldest_ready()
 
   // It hands out that version alone, and changes none.
-  claim every other: VersionId {
-    result == other or @claimants.get(other) == (old @claimants).get(other)
+  claim every id: VersionId {
+    @claimants.get(id) == if result == id { consumer } else { (old @claimants).get(id) }
   }
 
   claim every reader: Name {
@@ -458,18 +460,6 @@ pub fn Ledger.claim_next(edit self, consumer: Name) -> VersionId? {
 pub fn Ledger.status(self, id: VersionId) -> Status {
   claim if @versions.has(id) { succeeds } else { fails Refusal.unknown }
   claim if succeeds { @describes(result, id) }
-
-  // Nobody is told that a version is out unless its counts are the declared ones, or that it's held
-  // back if it isn't.
-  claim if succeeds {
-    (result.stage is :released | :claimed | :superseded) == is_released(@versions, id)
-  }
-
-  claim if succeeds and is_released(@versions, id) {
-    result.declared is some(totals)
-      and result.partitions == totals.partitions
-      and result.rows == totals.rows
-  }
 
   version = @versions.get(id) else fail Refusal.unknown
   Status {

@@ -31,8 +31,11 @@ pub fn message(ledger: Ledger, number: Int, told: Message) -> Text {
 
   match told {
     :batch(id) => {
-      size = ledger.status(id) catch _ { panic("a feed names only versions that exist") }
-      "BATCH {number} {id.batch} {id.number} partitions={size.partitions} rows={size.rows}\n"
+      Status { partitions, rows, .. } = ledger.status(id) catch _ {
+        panic("a feed names only versions that exist")
+      }
+
+      "BATCH {number} {id.batch} {id.number} partitions={partitions} rows={rows}\n"
     }
     :superseded(id) => "SUPERSEDED {number} {id.batch} {id.number} by={id.number + 1}\n"
   }
