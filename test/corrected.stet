@@ -1,6 +1,6 @@
 // Checks that a ledger opens with the room that it had, however many of its versions were corrected
 // before anyone claimed them.
-import ./harness { check_claims, check_reply, send_all }
+import ./harness { check_claims, check_reply, send_all, send_many }
 
 const one_partition = "OK open partitions=1/? rows=1/?"
 
@@ -8,15 +8,17 @@ const one_partition = "OK open partitions=1/? rows=1/?"
 fn many_batches_are_corrected_once(count: Int) {
   folder = "once{count}"
   first = harness.start("64M", folder)
-  send_all(2 * count, at => ["COMPLETE b{at / 2} 1 0 0", "CORRECT b{at / 2} 1"][at % 2])
-  send_all(1, _ => "COMPLETE ready 1 0 0")
-  send_all(300_000, at => "PARTITION big 1 {at} 1")
+  var lines = List<Text>()
+  for at in 0..count { lines.append(["COMPLETE b{at} 1 0 0", "CORRECT b{at} 1"]) }
+  send_all(lines)
+  send_all(["COMPLETE ready 1 0 0"])
+  send_many(300_000, at => "PARTITION big 1 {at} 1")
   harness.kill(first)
 
   second = harness.start("64M", folder)
   check_reply("PARTITION new 1 0 1", one_partition)
   check_reply("STATUS b0 1", "OK superseded partitions=0/0 rows=0/0")
-  check_claims(1, _ => "ready 1 partitions=0 rows=0")
+  check_claims(["ready 1 partitions=0 rows=0"])
   harness.stop(second)
 }
 
@@ -30,13 +32,13 @@ fn batches_are_corrected_round_after_round() {
       lines.push("COMPLETE b{batch} {version} 4 40")
     }
 
-    send_all(lines.size, at => lines[at])
+    send_all(lines)
   }
 
   harness.kill(first)
   second = harness.start("64M", "rounds")
   check_reply("PARTITION new 1 0 1", one_partition)
-  check_claims(1000, at => "b{at} 34 partitions=4 rows=40")
+  check_claims(List.filled_by(1000, at => "b{at} 34 partitions=4 rows=40"))
   harness.stop(second)
 }
 

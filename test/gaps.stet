@@ -1,7 +1,7 @@
 // Checks that a ledger opens under its own memory limit, even if its discards free less memory when
 // they're run again than they did at first.
 import io
-import ./harness { check_reply, send_all }
+import ./harness { check_reply, send_all, send_many, unknown }
 
 const pairs = 450
 const batch_size = 512
@@ -16,16 +16,21 @@ fn newer_log() -> Int {
 // The junk and the batches that are kept are begun in turn, so a snapshot mixes them. But they're
 // filled one lot after the other, so in this run they lie apart in memory.
 fn declare_batches() {
-  send_all(2 * pairs, at => "PARTITION {["junk", "kept"][at % 2]}{at / 2} 1 0 {rows}")
+  var beginnings = List<Text>()
+  for at in 0..pairs {
+    beginnings.append(["PARTITION junk{at} 1 0 {rows}", "PARTITION kept{at} 1 0 {rows}"])
+  }
+
+  send_all(beginnings)
   for lot in ["junk", "kept"] {
-    send_all(
+    send_many(
       pairs * batch_size,
       at => "PARTITION {lot}{at / batch_size} 1 {at % batch_size} {rows}",
     )
   }
 
   before = newer_log()
-  while newer_log() == before { send_all(1000, at => "PARTITION churn 1 0 {at}") }
+  while newer_log() == before { send_many(1000, at => "PARTITION churn 1 0 {at}") }
 }
 
 fn main() {
@@ -35,14 +40,14 @@ fn main() {
   for _ in 0..5 { _ = ann.receive() }
 
   declare_batches()
-  send_all(pairs, at => "DISCARD junk{at} 1")
-  send_all(large_size, at => "PARTITION large 1 {at} 1")
+  send_many(pairs, at => "DISCARD junk{at} 1")
+  send_many(large_size, at => "PARTITION large 1 {at} 1")
   harness.kill(first)
 
   second = harness.start("32M", "gaps")
   check_reply("STATUS large 1", "OK open partitions={large_size}/? rows={large_size}/?")
   for at in 0..pairs {
-    check_reply("STATUS junk{at} 1", "ERR unknown (there's no such version)")
+    check_reply("STATUS junk{at} 1", unknown)
     check_reply("STATUS kept{at} 1", "OK open partitions={batch_size}/? rows={batch_size * rows}/?")
   }
 

@@ -6,8 +6,17 @@ import settings
 import system
 import server/listener { Connection }
 
-const lines_per_write = 1000
-const full = "ERR full (the ledger has no room for it)"
+pub const million = 1_000_000
+pub const lines_per_write = 1000
+
+pub const full = "ERR full (the ledger has no room for it)"
+pub const unknown = "ERR unknown (there's no such version)"
+pub const empty_release = "OK released partitions=0/0 rows=0/0"
+
+// A name of the greatest length, which takes the most memory and disk.
+pub fn long_name(number: Int) -> Text { number.zero_pad(128) }
+
+// ## The server
 
 fn port() -> net.Port { settings.port("PORT") else panic("PORT isn't set") }
 
@@ -62,6 +71,8 @@ pub fn with_server<E>(memory_limit: system.Setting, script: fn() fails E) {
   stop(server)
 }
 
+// ## Clients
+
 pub type Client { socket: net.Conn, connection: Connection }
 
 pub fn connect() -> Client {
@@ -89,29 +100,41 @@ pub fn check_reply(line: Text, expected: Str) {
   producer.hears(expected)
 }
 
-// A new consumer claims that many versions, which have to be the given ones, and all that there
-// are.
-pub fn check_claims(count: Int, version: fn(Int) -> Text) {
-  var ann = connect()
-  ann.send(["CONSUMER ann 0"])
-  ann.hears("OK unseen=0")
-  for at in 0..count {
-    ann.send(["CLAIM 0"])
-    ann.hears("BATCH {at + 1} {version(at)}")
-    ann.hears("OK claimed")
-  }
+// Sends that many lines, a thousand at a time, within the time limit. Each has to get a reply that
+// begins with `reply`.
+pub fn send_many(count: Int, line: fn(Int) -> Text, reply: Str = "OK ", limit: Duration = forever) {
+  var producer = connect()
+  began = Clock.monotonic()
+  for first in 0..count by lines_per_write {
+    size = min(lines_per_write, count - first)
+    producer.send(List.filled_by(size, at => line(first + at)))
+    for _ in 0..size {
+      heard = producer.receive()
+      if not heard.starts_with(reply) { panic("{heard}") }
+    }
 
-  ann.send(["CLAIM 0"])
-  ann.hears("OK none")
+    check_time("sending {first + size} lines like {line(0)}", began, limit)
+  }
 }
 
-// Sends lines until the ledger is full, and returns the numbers of those that it took.
-pub fn fill(per_write: Int, line: fn(Int) -> Text) -> List<Int> {
-  var producer = connect(), taken = List<Int>(), sent = 0
-  while taken.size == sent {
-    producer.send(List.filled_by(per_write, at => line(sent + at)))
+// Each of the lines has to get an OK.
+pub fn send_all(lines: [Text]) { send_many(lines.size, at => lines[at]) }
+
+pub fn check_time(what: Str, since: MonotonicTime, limit: Duration) {
+  took = Clock.monotonic() - since
+  if took > limit { panic("{what} took {took}") }
+}
+
+// ## Filling the ledger
+
+// Sends lines until the ledger is full or `most` have gone, and returns the numbers of those that
+// it took.
+pub fn Client.fill(edit self, line: fn(Int) -> Text, per_write: Int, most: Int) -> List<Int> {
+  var taken = List<Int>(), sent = 0
+  while taken.size == sent and sent < most {
+    @send(List.filled_by(per_write, at => line(sent + at)))
     for at in 0..per_write {
-      reply = producer.receive()
+      reply = @receive()
       if reply.starts_with("OK ") {
         taken.push(sent + at)
       } else if reply != full {
@@ -125,26 +148,43 @@ pub fn fill(per_write: Int, line: fn(Int) -> Text) -> List<Int> {
   taken
 }
 
+// The same on a new connection, until the ledger is full.
+pub fn fill(line: fn(Int) -> Text, per_write: Int = lines_per_write) -> List<Int> {
+  var producer = connect()
+  producer.fill(line, per_write, most: Int.max_value())
+}
+
 // Adds small batches until not one more fits.
 pub fn fill_up() {
-  _ = fill(lines_per_write, number => "PARTITION j{number} 1 0 1")
-  _ = fill(1, number => "PARTITION k{number} 1 0 1")
+  _ = fill(number => "PARTITION j{number} 1 0 1")
+  _ = fill(number => "PARTITION k{number} 1 0 1", per_write: 1)
 }
 
-// Sends that many lines, a thousand at a time. Each has to get a reply that begins with `reply`.
-pub fn send_all(count: Int, line: fn(Int) -> Text, reply: Str = "OK ") {
-  var producer = connect()
-  for first in 0..count by lines_per_write {
-    size = min(lines_per_write, count - first)
-    producer.send(List.filled_by(size, at => line(first + at)))
-    for _ in 0..size {
-      heard = producer.receive()
-      if not heard.starts_with(reply) { panic("{heard}") }
-    }
+// ## Claiming
+
+// A new consumer claims versions, which have to be the given ones, and all that there are.
+pub fn check_claims(versions: [Text]) {
+  var ann = connect()
+  ann.send(["CONSUMER ann 0"])
+  ann.hears("OK unseen=0")
+  for at, version in versions {
+    ann.send(["CLAIM 0"])
+    ann.hears("BATCH {at + 1} {version}")
+    ann.hears("OK claimed")
   }
+
+  ann.send(["CLAIM 0"])
+  ann.hears("OK none")
 }
 
-pub fn check_time(what: Str, since: MonotonicTime, limit: Duration) {
-  took = Clock.monotonic() - since
-  if took > limit { panic("{what} took {took}") }
+// Claims take the most memory with the longest names, and a new consumer for each batch. These are
+// the empty batches that have the long names of those numbers.
+pub fn check_costliest_claims(numbers: [Int]) {
+  for number in numbers {
+    var consumer = connect()
+    consumer.send(["CONSUMER {long_name(number)} 0", "CLAIM"])
+    consumer.hears("OK unseen=0")
+    consumer.hears("BATCH 1 {long_name(number)} 1 partitions=0 rows=0")
+    consumer.hears("OK claimed")
+  }
 }

@@ -1,13 +1,15 @@
 // Checks that a version can be mended, and a job can retry, when memory is short.
 import io
-import ./harness { check_claims, check_reply, fill, fill_up, send_all }
+import ./harness {
+  check_claims, check_reply, fill, fill_up, long_name, send_all, send_many, unknown,
+}
 
 const refused = "ERR released (a released version can't change)"
 
 // One more partition would double this version's table, and there's no room for that.
 fn a_count_is_replaced_in_a_large_version(folder: Str?) {
   server = harness.start("32M", folder)
-  send_all(524_288, at => "PARTITION big 1 {at} 1")
+  send_many(524_288, at => "PARTITION big 1 {at} 1")
   counts = "partitions=524288/524288 rows="
   check_reply("COMPLETE big 1 524288 524289", "OK mismatch {counts}524288/524289")
   for _ in 0..2 {
@@ -26,7 +28,7 @@ fn a_full_ledger_takes_what_adds_nothing(folder: Str?, per_write: Int) {
     "PARTITION done 1 0 5",
     "COMPLETE done 1 1 5",
   ]
-  send_all(setup.size, at => setup[at])
+  send_all(setup)
   fill_up()
 
   exchanges: List<(Text, Text)> = [
@@ -35,7 +37,7 @@ fn a_full_ledger_takes_what_adds_nothing(folder: Str?, per_write: Int) {
     ("PARTITION done 1 0 5", "OK released partitions=1/1 rows=5/5"),
     ("COMPLETE done 1 1 5", "OK released partitions=1/1 rows=5/5"),
     ("PARTITION done 1 0 6", refused),
-    ("RETRACT never 1 0", "ERR unknown (there's no such version)"),
+    ("RETRACT never 1 0", unknown),
   ]
   var producer = harness.connect()
   for together in exchanges.chunks(per_write) {
@@ -54,17 +56,17 @@ fn writes_in(folder: Path) -> u64 {
 
 // The long name makes the replacements enough traffic for a snapshot.
 fn a_large_version_is_mended_in_a_full_ledger() {
-  (batch, size, kept) = ("b".repeat(128), 200_000, 100_000)
+  (batch, size, kept) = (long_name(0), 200_000, 100_000)
   first = harness.start("32M", "mended")
-  send_all(1, _ => "COMPLETE ready 1 0 0")
-  send_all(size, at => "PARTITION {batch} 1 {at} 1")
-  _ = fill(1000, at => "PARTITION o{at / 2048} 1 {at % 2048} 1")
+  send_all(["COMPLETE ready 1 0 0"])
+  send_many(size, at => "PARTITION {batch} 1 {at} 1")
+  _ = fill(at => "PARTITION o{at / 2048} 1 {at % 2048} 1")
   fill_up()
 
   before = writes_in("mended")
-  send_all(1, _ => "COMPLETE {batch} 1 {kept} {3 * kept}")
-  send_all(size - kept, at => "RETRACT {batch} 1 {kept + at}", reply: "OK mismatch")
-  send_all(kept, at => "PARTITION {batch} 1 {at} 2", reply: "OK mismatch")
+  send_all(["COMPLETE {batch} 1 {kept} {3 * kept}"])
+  send_many(size - kept, at => "RETRACT {batch} 1 {kept + at}", reply: "OK mismatch")
+  send_many(kept, at => "PARTITION {batch} 1 {at} 2", reply: "OK mismatch")
   writes = writes_in("mended") - before
   if writes > 20_000 { panic("{size} commands took {writes} writes") }
   harness.kill(first)
@@ -72,7 +74,7 @@ fn a_large_version_is_mended_in_a_full_ledger() {
   second = harness.start("32M", "mended")
   counts = "partitions={kept}/{kept} rows={2 * kept}/{3 * kept}"
   check_reply("STATUS {batch} 1", "OK mismatch {counts}")
-  check_claims(1, _ => "ready 1 partitions=0 rows=0")
+  check_claims(["ready 1 partitions=0 rows=0"])
   harness.stop(second)
 }
 

@@ -1,16 +1,12 @@
 // Runs the built server with --data at its largest sizes, on a real disk.
 import io
-import ./harness { check_reply, check_time, send_all }
-
-const million = 1_000_000
+import ./harness { check_reply, check_time, empty_release, long_name, million, send_many }
 
 fn a_million_partitions() {
-  batch = "b".repeat(128)
+  batch = long_name(0)
   rows = Int.max_value() / million
   first = harness.start("64M", "million")
-  began = Clock.monotonic()
-  send_all(million, at => "PARTITION {batch} 1 {at} {rows}")
-  check_time("declaring", began, 20s)
+  send_many(million, at => "PARTITION {batch} 1 {at} {rows}", limit: 20s)
 
   harness.kill(first)
   killed = Clock.monotonic()
@@ -32,12 +28,12 @@ fn check_small(folder: Path) {
 
 // A start mustn't take what it found for the ledger's own size, or restarts would let the log grow.
 fn one_partition_changed_three_million_times() {
-  batch = "b".repeat(128)
+  batch = long_name(0)
   var server = harness.start("64M", "churn")
-  check_reply("COMPLETE early 1 0 0", "OK released partitions=0/0 rows=0/0")
+  check_reply("COMPLETE early 1 0 0", empty_release)
   var changes = 0
   for count in [2_400_000] + List.filled(30, 20_000) {
-    send_all(count, at => "PARTITION {batch} 1 0 {changes + at + 1}")
+    send_many(count, at => "PARTITION {batch} 1 0 {changes + at + 1}")
     changes += count
     check_small("churn")
     harness.kill(server)
@@ -45,7 +41,7 @@ fn one_partition_changed_three_million_times() {
   }
 
   check_reply("STATUS {batch} 1", "OK open partitions=1/? rows=3000000/?")
-  check_reply("STATUS early 1", "OK released partitions=0/0 rows=0/0")
+  check_reply("STATUS early 1", empty_release)
   harness.stop(server)
 }
 

@@ -2,10 +2,9 @@
 import exec
 import io
 import system
-import ./harness { check_reply, fill }
-
-const lines_per_write = 1000
-const released = "OK released partitions=0/0 rows=0/0"
+import ./harness {
+  check_claims, check_costliest_claims, check_reply, empty_release, fill, long_name, million,
+}
 
 fn contents_of(folder: Path) -> List<List<u8>> {
   io.list_names(folder).map(name => io.read("{folder}/{name}"))
@@ -21,46 +20,26 @@ fn check_too_low(memory_limit: system.Setting, name: Str) {
 
 fn a_full_ledger_of_batches() {
   first = harness.start("64M", "batches")
-  count = fill(1, number => "COMPLETE b{number} 1 0 0").size
+  count = fill(number => "COMPLETE b{number} 1 0 0", per_write: 1).size
   harness.kill(first)
   check_too_low("32M", "batches")
 
   second = harness.start("64M", "batches")
-  var consumer = harness.connect()
-  consumer.send(["CONSUMER ann 0"])
-  consumer.hears("OK unseen=0")
-  for number in 0..count {
-    consumer.send(["CLAIM 0"])
-    consumer.hears("BATCH {number + 1} b{number} 1 partitions=0 rows=0")
-    consumer.hears("OK claimed")
-  }
-
-  consumer.send(["CLAIM 0"])
-  consumer.hears("OK none")
+  check_claims(List.filled_by(count, number => "b{number} 1 partitions=0 rows=0"))
   harness.kill(second)
 
   third = harness.start("256M", "batches")
-  check_reply("COMPLETE b{count} 1 0 0", released)
+  check_reply("COMPLETE b{count} 1 0 0", empty_release)
   harness.stop(third)
 }
 
-fn long_name(number: Int) -> Text { number.zero_pad(128) }
-
-// Claims take the most memory with the longest names, and a new consumer for each batch.
 fn a_full_ledger_with_the_costliest_claims() {
   first = harness.start("32M", "claims")
-  taken = fill(lines_per_write, number => "COMPLETE {long_name(number)} 1 0 0")
+  taken = fill(number => "COMPLETE {long_name(number)} 1 0 0")
   harness.kill(first)
 
   second = harness.start("32M", "claims")
-  for number in taken {
-    var consumer = harness.connect()
-    consumer.send(["CONSUMER {long_name(number)} 0", "CLAIM"])
-    consumer.hears("OK unseen=0")
-    consumer.hears("BATCH 1 {long_name(number)} 1 partitions=0 rows=0")
-    consumer.hears("OK claimed")
-  }
-
+  check_costliest_claims(taken)
   harness.kill(second)
   harness.stop(harness.start("32M", "claims"))
 }
@@ -73,18 +52,15 @@ fn a_full_ledger_of_partitions(
   place: fn(Int) -> (Int, Int),
 ) {
   first = harness.start(memory_limit, folder)
-  check_reply("COMPLETE early 1 0 0", released)
-  taken = fill(lines_per_write, at => "PARTITION b{place(at).0} 1 {place(at).1} 1")
+  check_reply("COMPLETE early 1 0 0", empty_release)
+  taken = fill(at => "PARTITION b{place(at).0} 1 {place(at).1} 1")
   harness.kill(first)
 
   second = harness.start(memory_limit, folder)
   last = place(taken.last() else panic("some fit")).0
   count = taken.count(at => place(at).0 == last)
   check_reply("STATUS b{last} 1", "OK open partitions={count}/? rows={count}/?")
-  var consumer = harness.connect()
-  consumer.send(["CONSUMER ann 0", "CLAIM"])
-  consumer.hears("OK unseen=0")
-  consumer.hears("BATCH 1 early 1 partitions=0 rows=0")
+  check_claims(["early 1 partitions=0 rows=0"])
   harness.stop(second)
 }
 
@@ -96,7 +72,7 @@ fn main() {
   check_too_low("16M", "small")
 
   // In these, a table's last doubling or many at once could take the ledger well past its limit.
-  a_full_ledger_of_partitions("43M", "large", at => (at / 1_000_000, at % 1_000_000))
-  a_full_ledger_of_partitions("54M", "larger", at => (at / 1_000_000, at % 1_000_000))
+  a_full_ledger_of_partitions("43M", "large", at => (at / million, at % million))
+  a_full_ledger_of_partitions("54M", "larger", at => (at / million, at % million))
   a_full_ledger_of_partitions("32M", "abreast", at => (at % 300, at / 300))
 }
