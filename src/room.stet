@@ -9,7 +9,7 @@ import ./fields { VersionId }
 import ./ledger { Ledger, may_create }
 import ./version { Draft, WouldGrow }
 
-// Generous estimates, for the longest names. test/full.stet checks them.
+// Generous estimates, for the longest names. test/full_can_be_claimed.stet checks them.
 const claim_bytes = 1536  // It also covers a correction that comes in place of the claim.
 const version_bytes = 256
 const command_bytes = 2560  // All that one command can add, with what's then set aside for it.

@@ -1,5 +1,45 @@
-// Checks that a discard gives back a version's memory, even if its partitions were retracted first.
-import ./harness { check_reply, fill, million, send_all, send_many }
+// Checks that a discard gives a version's memory back, so that a full ledger can take more.
+import ./harness { check_reply, empty_release, fill, million, send_all, send_many, unknown }
+
+// ## Junk that fills the ledger
+
+fn a_full_ledger_is_cleared() {
+  first = harness.start("64M", "cleared")
+  taken = fill(number => "PARTITION j{number} 1 0 1")
+  send_many(taken.size, at => "DISCARD j{taken[at]} 1", limit: 10s)
+  check_reply("COMPLETE fresh 1 0 0", empty_release)
+  harness.kill(first)
+
+  second = harness.start("64M", "cleared")
+  check_reply("STATUS j0 1", unknown)
+  check_reply("STATUS fresh 1", empty_release)
+  harness.stop(second)
+}
+
+// Fills the ledger with batches of that many partitions, and discards them all. Returns how many
+// partitions went in.
+fn fill_and_clear(batch_size: Int) -> Int {
+  taken = fill(at => "PARTITION j{at / batch_size} 1 {at % batch_size} 1")
+  batches = Set.of(taken.map(at => at / batch_size)).keys()
+  send_many(batches.size, at => "DISCARD j{batches[at]} 1")
+  taken.size
+}
+
+// Many small batches leave a large table of versions, which is of no use to a few large ones.
+fn the_memory_serves_batches_of_another_size(folder: Str?) {
+  server = harness.start("32M", folder)
+  room = fill_and_clear(512)
+  for batch_size in [1, million] {
+    _ = fill_and_clear(batch_size)
+    again = fill_and_clear(512)
+    if again < room * 9 / 10 { panic("{room} partitions fit at first, and then {again}") }
+  }
+
+  harness.kill(server)
+  harness.stop(harness.start("32M", folder))
+}
+
+// ## Versions whose partitions may have been retracted first
 
 fn an_emptied_correction_gives_its_memory_back(folder: Str?) {
   var server = harness.start("64M", folder)
@@ -38,6 +78,10 @@ fn the_room_comes_back(version: Int, is_retracted: Bool, has_totals: Bool) {
 }
 
 fn main() {
+  a_full_ledger_is_cleared()
+  the_memory_serves_batches_of_another_size(none)
+  the_memory_serves_batches_of_another_size("resized")
+
   for version in 1..=2 {
     for is_retracted in [false, true] {
       for has_totals in [false, true] { the_room_comes_back(version, is_retracted, has_totals) }
