@@ -1,12 +1,15 @@
 # Batch Handoff Ledger
-A TCP server that hands batches from producers to consumers. It releases a batch once its partitions add up, gives it to one consumer, and tells that consumer if a correction supersedes it.
+This is a TCP server that hands batches of work from the producers in a data pipeline to its consumers. A batch is split into numbered partitions, which separate jobs write. The server keeps only their names and counts, and not the data itself.
 
-With `--data FOLDER` the ledger survives a restart. Without it, a restart empties it. There's no sign-in, so listen only where every client is trusted. Anyone who can reach the port may declare, discard, correct, and use any consumer's name.
+It holds a batch back until every partition has arrived and their rows add up, and then gives it to one consumer. If a producer later corrects the batch, the server makes a new version of it, and tells the consumer who claimed the old one.
+
+## Trying it
+Build the server and start it. It prints `listening on 127.0.0.1:7000` when it's ready, and Ctrl-C stops it.
 
     stet build
-    tmp/main --listen 127.0.0.1:7000 --data data
+    tmp/main --listen 127.0.0.1:7000
 
-Then, from bash:
+Then run this in bash, in another terminal. It declares a batch of two partitions, claims it as the consumer `ann`, and corrects it.
 
     exec 3<> /dev/tcp/127.0.0.1/7000
     printf '%s\n' 'PARTITION orders 1 0 250' 'COMPLETE orders 1 2 600' 'PARTITION orders 1 1 350' \
@@ -24,18 +27,20 @@ That prints:
     OK version=2
     SUPERSEDED 2 orders 1 by=2
 
+That server forgets everything when it stops. "Running it", below, says how to keep the ledger and limit its memory.
+
 ## The protocol
 A command is a line of up to 1,024 bytes, with spaces between its fields. Each gets one reply, in order, which begins with `OK` or `ERR`. You may send several at once, but read the replies as you go, such as after every thousand lines. After about 11,000 unread replies the server stops reading, and a minute later it resets the connection, with the rest not run. A name is 1 to 128 printable ASCII characters. A batch's versions count from 1, and its partitions, of which there can be a million, from 0.
 
 ### Producers
 | Command | What it does |
 |-|-|
-| `PARTITION batch version partition rows` | Declares that a partition has been written |
-| `COMPLETE batch version partitions rows` | Declares how many partitions and rows there are in all. It may come before them |
-| `RETRACT batch version partition` | Takes back a partition that was declared by mistake |
-| `STATUS batch version` | Changes nothing |
-| `DISCARD batch version` | Throws away all the partitions and totals of a version that isn't released, and replies `OK discarded` |
-| `CORRECT batch version` | Supersedes a released version, and replies `OK version=N`. That new version starts empty, and is declared like the first |
+| `PARTITION batch version partition rows` | It declares that a partition has been written. |
+| `COMPLETE batch version partitions rows` | It declares how many partitions and rows there are in all, and may come before them. |
+| `RETRACT batch version partition` | It takes back a partition that was declared by mistake. |
+| `STATUS batch version` | It reports how far the version has got, and changes nothing. |
+| `DISCARD batch version` | It throws away all the partitions and totals of a version that isn't released, and replies `OK discarded`. |
+| `CORRECT batch version` | It supersedes a released version, and replies `OK version=N`. That new version starts empty, and is declared like the first. |
 
 The first four reply `OK stage partitions=arrived/declared rows=arrived/declared`, followed by `claimant=name` if there is one. The stage is `open` (no COMPLETE yet), `waiting` (too few partitions), `mismatch`, `released`, `claimed` or `superseded`.
 
@@ -48,8 +53,8 @@ A discarded version 1 is unknown until it's declared again. A later version is l
 ### Consumers
 | Command | What it does |
 |-|-|
-| `CONSUMER name seen` | Names this connection's consumer, and replies `OK unseen=N`. The messages after number `seen` follow. A new consumer sends 0 |
-| `CLAIM [seconds]` | Waits its turn for the oldest released version. Sends a BATCH message and then `OK claimed`, or `OK none` if the time runs out or the server is stopping |
+| `CONSUMER name seen` | It names this connection's consumer, and replies `OK unseen=N`. The messages after number `seen` follow. A new consumer sends 0. |
+| `CLAIM [seconds]` | It waits its turn for the oldest released version. The server sends a BATCH message and then `OK claimed`, or `OK none` if the time runs out or the server is stopping. |
 
 Messages can come before or after any reply. Each consumer's are numbered from 1:
 
@@ -68,7 +73,7 @@ Give each worker its own name, since a CONSUMER replaces any connection that has
 When the server closes a connection, it may first send `BYE idle`, `BYE replaced`, `BYE busy` or `BYE stopping`.
 
 ### A full ledger
-Near the memory limit (`STET_MEMORY`), only these can get `ERR full`:
+Near its memory limit, the ledger is full, and only these can get `ERR full`:
 - A PARTITION that adds a partition.
 - A COMPLETE that creates a batch.
 - A PARTITION, COMPLETE or RETRACT that would release a version.
@@ -78,7 +83,17 @@ Every other command gets its usual reply, even if it's sent with many others. So
 
 To make room, discard what isn't needed, or restart with `--data` and a higher limit.
 
-## Keeping the ledger
+## Running it
+This starts a server that keeps its ledger in the folder `data`, and uses at most 512 MB of memory:
+
+    STET_MEMORY=512M tmp/main --listen 127.0.0.1:7000 --data data
+
+There's no sign-in, so listen only where every client is trusted. Anyone who can reach the port may declare, discard, correct, and use any consumer's name.
+
+### Memory
+The whole ledger is held in memory, even with `--data`. The environment variable `STET_MEMORY` sets the limit, as a size such as `512M` or `2G`, and it has to be at least `16M`. If it's unset, the limit is the container's, or else all of the machine's memory. So set it if the server shares its machine, or if its folder may move to a smaller one.
+
+### Keeping the ledger
 With `--data FOLDER`, every change is on the disk before anyone hears of it. The folder is created if it's missing. After a shutdown, a kill or a power cut, the server loads all of it and then prints `listening on`. Connections and places in line aren't kept, so a consumer sends CONSUMER with its usual `seen`, and claims again. A command that got no reply was done wholly or not at all, and STATUS or the consumer's messages say which.
 
 Commands that arrive together share a write, so send many lines at a time if you need speed.
@@ -93,7 +108,31 @@ Commands that arrive together share a write, so send many lines at a time if you
 
 **Moving to a new build.** Stop the old one, back up the folder, and start the new one on it with the same memory limit or more. It needn't have stopped cleanly. A build that can't read the folder refuses to start, and leaves it alone. One from before DISCARD can't read a log that holds that command. The folder holds commands, which a start runs again, so a new build must never change what a saved command does. saved/ records their format, and the compiler rejects a change that couldn't read it.
 
+### Notices on standard error
+Most notices come from Stet's libraries, so their advice about code and options is for the programmer. The server carries on after each of these:
+
+| The notice says | What it means |
+|-|-|
+| `Tasks keep holding a core` or `A task has held a core`, with a stack trace | This isn't a crash, and nothing is lost. One job kept the clients waiting for about a quarter of a second or more. With `--data`, that's usually a snapshot, which rewrites the log, and you can expect it with two million batches. |
+| `journal: ledger wasn't in …` | The folder had no ledger, so the server began an empty one. If you expected one there, check the path. |
+| `journal: ledger has … valid bytes` | A write was cut short before the last stop, so it was dropped and kept in ledger.torn. |
+| `memory: the limit is …` | The server is reporting its limit. The ledger is full a little before the size that it names. |
+| `memory: … over 60% of the limit` | The ledger is nearly full. Discard what isn't needed, or plan a restart with a higher limit. |
+| `listener: … has reached its limit` or `listener: all … slots are in use` | There's no room for another connection, so a client is being turned away or closed. A higher memory limit allows more. |
+| `listener: a session started with HTTP` | A client spoke another protocol, and its connection was closed. |
+
+After these, it exits:
+
+| The notice says | What it means |
+|-|-|
+| `can't use the data in …` | It refused to start, for the reason that follows. See "Refusing to start", above. |
+| `stopping, since a write to …` | It can't tell whether a write was saved. See "A full or failing disk", above. |
+| `listener: can't listen on …` | The address is in use, or isn't available. |
+| `stopped: STET_MEMORY has an invalid value` | The limit isn't a size, or is under `16M`. |
+
 ## What's proved
+The compiler proves the rules in this section for every input, when you run `stet prove`.
+
 These hold for the ledger (src/ledger.stet, version.stet and feeds.stet), whatever it's asked and in any order. The server can still turn a command away before it reaches the ledger, as with `ERR full` or `ERR storage`.
 - A version is released exactly when it has every declared partition and no others, and their rows add up to the declared total.
 - A declaration (a PARTITION, COMPLETE or RETRACT) is recorded as given, and changes nothing else. The ledger refuses one only if it would change a released version, or there's no such version.
@@ -107,7 +146,7 @@ These hold for the ledger (src/ledger.stet, version.stet and feeds.stet), whatev
 - A message is never removed or renumbered.
 - A status has the version's true stage, counts and claimant.
 
-One task, the owner, runs every command on the ledger (src/owner.stet). What follows is proved of its separate steps. That each command goes through those steps, unchanged, is only tested.
+One task, the owner, runs every command on the ledger (src/owner.stet, dispatch.stet and room.stet). What follows is proved of its separate steps. That each command goes through those steps, unchanged, is only tested.
 - When it runs a declaration, a discard or a correction, it answers `OK` only if the change has been made. A STATUS or a refused command leaves the ledger as it was.
 - It turns a command away for lack of memory only if that would add a partition or a version, release a version, or correct a claimed one. If it adds no partition, the size of its version makes no difference.
 - It tells the connections whenever a consumer has new messages, with their true number, and whether any version is ready to claim.
@@ -115,29 +154,36 @@ One task, the owner, runs every command on the ledger (src/owner.stet). What fol
 - With `--data`, it saves commands in groups (src/journal.stet). A group changes the ledger only after the log has confirmed that its commands are saved, in order. None of them then gets `ERR storage`.
 - If a group can't be saved, it changes nothing, and the owner goes on only once the log reports that it's sound again.
 
-And for the parser (src/protocol.stet, against the rules in grammar.stet):
+This holds for the parser (src/protocol.stet), against the rules in grammar.stet:
 - A line that spells a command gives that command, with those values. Any other line gives an error that names its first field at fault, and whether that's missing or invalid.
 
 No input can crash the parser, the ledger or the step that runs a command on it, short of running out of memory. That isn't proved of saving, snapshots or loading, or of passing commands and replies to and from the owner.
 
 ## What's only tested
-The proofs stop at those parts. Nothing is proved of the connections (src/talk.stet, session.stet and board.stet). So these are only tested:
-- Splitting input into lines, the limit on their size, and passing each command and its reply between the connection and the owner.
-- Waking consumers and getting their messages to them, once each, through races, lost or replaced connections and slow readers.
-- That the consumer who has waited longest is served first.
-- The text of `OK` and `ERR` replies, timeouts and shutdown.
-- That a command stays quick on a batch of a million partitions.
-- That the owner accepts every command that the ledger would, until it's full or a large version would double.
-- That a full ledger lets in nothing that needs room, even in a group, and that what's set aside is enough to claim or withdraw every version that's ready.
-- That a full ledger can still be emptied, even with every connection in use.
-- That a full ledger takes a DISCARD, and that the memory can be used again.
-- That a restart brings back the same ledger, from the log or a snapshot, and so that the rules above hold across restarts. That a change which got `ERR storage` doesn't come back.
-- That with `--data`, every change goes into a group, and so is saved. That a command which gets `ERR full` there changes nothing.
-- Refusing a damaged or busy folder, opening a full ledger, the room that's left after a restart, the folder's size, and the speed of saving and loading.
-
-src/main_model.tests compares what clients hear with a plain model, with and without restarts, and races.tests runs producers and consumers at the same time. crashes.tests does that while the server is killed, loses power or has its disk fail.
+The proofs stop at those parts, and nothing is proved of the connections (src/talk.stet, session.stet and board.stet). `stet test --scripts` tests the rest:
+- Input is split into lines of a limited size, and each command and its reply pass between the connection and the owner.
+- Consumers are woken and get their messages once each, through races, lost or replaced connections and slow readers.
+- The consumer who has waited longest is served first.
+- The text of `OK` and `ERR` replies, the timeouts and a shutdown are as described.
+- A command stays quick on a batch of a million partitions.
+- The owner accepts every command that the ledger would, until it's full or a large version would double.
+- A full ledger lets in nothing that needs room, even in a group, and what's set aside is enough to claim or withdraw every version that's ready.
+- A full ledger can still be emptied, even with every connection in use.
+- A full ledger takes a DISCARD, and the memory can be used again.
+- A restart brings back the same ledger, from the log or a snapshot, so the rules above hold across restarts. A change that got `ERR storage` doesn't come back.
+- With `--data`, every change goes into a group, and so is saved. A command that gets `ERR full` there changes nothing.
+- A damaged or busy folder is refused. A full ledger opens, and a restart leaves it the room that it had.
+- The folder stays small, and saving and loading are quick.
 
 ## The code
-src/talk.stet handles a connection, with protocol.stet to parse its lines and replies.stet to word the answers. It passes commands to the one task in owner.stet, which holds the ledger. That task posts its news in board.stet, which wakes the consumers' connections in session.stet. When memory is short, growth.stet works out which commands can still go ahead.
+These modules are in src/, in the order that a command meets them:
+- talk.stet handles a connection, and protocol.stet parses its lines.
+- calls.stet passes each request to the one task in owner.stet, which holds the ledger.
+- room.stet decides whether there's memory for it. All that leads to `ERR full` for lack of memory is there, and so is the limit for a start.
+- With `--data`, the owner saves each group of commands through journal.stet before it runs them. changes.stet has their saved form, and writes a whole ledger as commands, for the snapshots that keep the log short.
+- dispatch.stet runs one request on the ledger, whose rules are in ledger.stet, version.stet and feeds.stet. replies.stet words the answer.
+- board.stet takes the news, and wakes the consumers' connections in session.stet.
 
-With `--data`, the owner saves each group of commands through journal.stet before it runs them. changes.stet has their saved form, and writes a whole ledger as commands, for the snapshots that keep the log short. If discards leave a starting server short of memory, it builds the ledger afresh from such a snapshot.
+At a start, loading.stet runs the saved commands again. If discards leave it short of memory, it builds the ledger afresh from a snapshot.
+
+Most of the .tests files in src/ run the real server on a simulated network and disk, through helpers.tests, and each is named for its subject. main_model.tests compares what clients hear with a plain model, with and without restarts. races.tests runs producers and consumers at the same time, and crashes.tests does that while the server is killed, loses power or has its disk fail. The scripts in test/ run the built program, for what needs real memory or the largest sizes, and each is named for the rule that it checks.
