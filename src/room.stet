@@ -80,7 +80,6 @@ pub fn bytes_for_claims(ledger: Ledger) -> Int {
 
 // Memory is set aside for the claims, and so is enough for the table of versions to double.
 fn bytes_set_aside(ledger: Ledger) -> Int {
-  proof ledger.bounds_ready_count()
   bytes_for_claims(ledger) + ledger.size() * version_bytes
 }
 
