@@ -81,7 +81,11 @@ pub fn Version.new() -> Version {
   Version {}
 }
 
-pub fn Version.is_released(self) -> Bool { @tally.is_released }
+pub fn Version.is_released(self) -> Bool {
+  claim result == (@tally.declared is some(totals) and adds_up(@partitions, totals))
+
+  @tally.is_released
+}
 
 pub fn Version.has_declarations(self) -> Bool {
   claim result == not @is_blank()
